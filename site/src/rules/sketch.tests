@@ -1,0 +1,23 @@
+// Helpers that let a test draw its cells.
+import ./grid { Cell }
+
+// The cells at which a drawing has one of these marks.
+pub fn drawn(drawing: Str, marks: Str = "o") -> List<Cell> {
+  var cells = List<Cell>()
+  for row, line in drawing.lines() {
+    for column, mark in line.bytes {
+      if marks.bytes.has(mark) { cells.push(Cell { column, row }) }
+    }
+  }
+
+  cells
+}
+
+// The cells' names in reading order, as in "A1 B1 A2".
+pub fn names(cells: [Cell]) -> Text {
+  cells.sorted_by(cell => cell.index()).map(cell => cell.name()).join(" ")
+}
+
+pub fn at(name: Str) -> Cell {
+  Cell { column: Int(name[0]) - 65, row: (name[1..].to_int() else panic("not a cell")) - 1 }
+}
