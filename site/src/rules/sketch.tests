@@ -1,4 +1,5 @@
 // Helpers that let a test draw its cells.
+import ./floor { Block, Floor, Room }
 import ./grid { Cell }
 
 // The cells at which a drawing has one of these marks.
@@ -20,4 +21,14 @@ pub fn names(cells: [Cell]) -> Text {
 
 pub fn at(name: Str) -> Cell {
   Cell { column: Int(name[0]) - 65, row: (name[1..].to_int() else panic("not a cell")) - 1 }
+}
+
+// In this drawing, each "o" is a room of one cell, and each "+" is a street.
+pub fn drawn_floor(drawing: Str) -> Floor {
+  rooms = drawn(drawing).map(cell => Room {
+    block: Block { left: cell.column, top: cell.row, right: cell.column, bottom: cell.row },
+    purpose: :bakery,
+  })
+
+  Floor { rooms, streets: drawn(drawing, marks: "+") }
 }
