@@ -11,6 +11,22 @@ pub fn Block.has(self, cell: Cell) -> Bool {
 pub fn Block.width(self) -> Int { @right - @left + 1 }
 pub fn Block.height(self) -> Int { @bottom - @top + 1 }
 
+pub fn Block.cells(self) -> List<Cell> {
+  var cells = List<Cell>()
+  for row in @top..=@bottom {
+    for column in @left..=@right { cells.push(Cell { column, row }) }
+  }
+
+  cells
+}
+
+// How many cells lie between the blocks. It's 0 if they touch, and less if they overlap.
+pub fn Block.gap_to(self, other: Block) -> Int {
+  across = max(@left - other.right, other.left - @right)
+  down = max(@top - other.bottom, other.top - @bottom)
+  max(across, down) - 1
+}
+
 pub type Purpose =
   | bakery
   | bathhouse
