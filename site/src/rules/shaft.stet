@@ -1,0 +1,48 @@
+// What a shaft meets on its way down.
+import ./grid { Cell }
+import ./town { Town }
+
+pub type Outcome =
+  // The shaft met a room on every level.
+  | clear
+  // It went down the false patch that appears when this level is forgotten.
+  | fooled(level: Int)
+  // Only this level stopped it, but it wasn't in a false patch.
+  | close(level: Int)
+  // It met rock on several levels.
+  | lost
+
+// The levels on which a shaft at this cell meets solid rock, from the top down.
+pub fn rock_levels(town: Town, mark: Cell) -> List<Int> {
+  claim every level in result { 0 <= level < town.floors.size }
+  claim every level, floor in town.floors { result.has(level) == not floor.is_open(mark) }
+
+  var levels = List<Int>()
+  for level, floor in town.floors {
+    if not floor.is_open(mark) { levels.push(level) }
+  }
+
+  levels
+}
+
+pub fn outcome(town: Town, mark: Cell) -> Outcome {
+  claim (result == :clear) == town.true_patch.has(mark)
+
+  // Nobody loses with a shaft that's open all the way, or wins with one that misses a room.
+  claim if (every floor in town.floors { floor.is_open(mark) }) { result == :clear }
+  claim if result == :clear {
+    every floor in town.floors { floor.has_room_at(mark) }
+  }
+
+  // A floor is only singled out if it's the one floor that was solid there.
+  claim if result is :fooled(blamed) | :close(blamed) {
+    every level, floor in town.floors { floor.is_open(mark) == (level != blamed) }
+  }
+
+  match rock_levels(town, mark) {
+    [] => :clear
+    [level] if town.false_patches[level].any(patch => patch.has(mark)) => :fooled(level)
+    [level] => :close(level)
+    else => :lost
+  }
+}
