@@ -1,0 +1,136 @@
+// The course of one round: a glance at each floor in turn, then a mark, and then the drill.
+import ./grid { Cell }
+import ./town { Depth }
+
+// Times are in milliseconds.
+pub table Pace | label: Str | glance: Int {
+  stroll       | "Stroll"   | 10_000
+  trot         | "Trot"     | 6000
+  sprint       | "Sprint"   | 3000
+}
+
+// The board is blank between floors, so that two plans can't be compared by their flicker.
+pub const fall_time = 1000
+pub const drill_time = 1200
+
+pub type Stage =
+  | falling(level: Int)
+  | looking(level: Int)
+  | marking(mark: Cell?)
+  | drilling(mark: Cell, level: Int)
+  | finished(mark: Cell)
+
+// A stage's place in the order in which they have to come.
+spec fn place(stage: Stage, depth: Depth) -> Int {
+  match stage {
+    :falling(level) => 2 * level
+    :looking(level) => 2 * level + 1
+    :marking(_) => 2 * depth
+    :drilling(_, level) => 2 * depth + 1 + level
+    :finished(_) => 3 * depth + 1
+  }
+}
+
+// The mark, once the drill has started on it.
+pub fn Stage.drilled(self) -> Cell? {
+  match self {
+    :drilling(mark, _) | :finished(mark) => mark
+    else => none
+  }
+}
+
+pub type Round {
+  pub readonly depth: Depth,
+  pub readonly pace: Pace,
+  pub readonly stage: Stage,
+  // How long this stage has gone on.
+  pub readonly elapsed: Int,
+}
+  claim if @stage is :falling(level) | :looking(level) | :drilling(_, level) { 0 <= level < @depth }
+  claim @elapsed >= 0
+  // No plan is up for longer than the pace allows.
+  claim if @stage is :looking(_) { @elapsed < @pace.glance }
+
+pub fn Round.new(depth: Depth, pace: Pace) -> Round {
+  claim result.stage == :falling(0) and result.depth == depth and result.pace == pace
+
+  Round { depth, pace, stage: :falling(0), elapsed: 0 }
+}
+
+// This is none for a stage that waits for the player.
+pub fn Round.time_allowed(self) -> Int? {
+  match @stage {
+    :falling(_) => fall_time
+    :looking(_) => @pace.glance
+    :drilling(_, _) => drill_time
+    :marking(_) | :finished(_) => none
+  }
+}
+
+// Time that's left over isn't carried into the next stage, so a stall can't skip a floor.
+pub fn Round.pass_time(edit self, milliseconds: Size) {
+  spec start = place(old @stage, old @depth)
+  claim @stage == old @stage or place(@stage, @depth) == start + 1
+  claim if old @stage is :looking(_) {
+    (@stage != old @stage) == (old @elapsed + milliseconds >= @pace.glance)
+  }
+
+  claim if @stage == old @stage and @stage is :looking(_) {
+    @elapsed == old @elapsed + milliseconds
+  }
+
+  claim @stage.drilled() == (old @stage).drilled()
+
+  allowed = @time_allowed() else return
+  if milliseconds < allowed - @elapsed { @elapsed += milliseconds } else { @move_on() }
+}
+
+// The player may leave a floor early. A second press lands in the fall, and so does nothing.
+pub fn Round.hurry(edit self) {
+  claim if old @stage is :looking(_) {
+    place(@stage, @depth) == place(old @stage, @depth) + 1
+  } else {
+    self == old self
+  }
+
+  if @stage is :looking(_) { @move_on() }
+}
+
+pub fn Round.mark(edit self, cell: Cell) {
+  claim if old @stage is :marking(_) { @stage == :marking(cell) } else { self == old self }
+
+  if @stage is :marking(_) { @stage = :marking(cell) }
+}
+
+// Gives the mark if this call started the drill.
+pub fn Round.drill(edit self) -> Cell? {
+  claim if old @stage is :marking(some(mark)) {
+    result == mark and @stage == :drilling(mark, 0)
+  } else {
+    result is none and self == old self
+  }
+
+  :marking(some(mark)) = @stage else return none
+  @enter(:drilling(mark, 0))
+  mark
+}
+
+fn Round.move_on(edit self) {
+  next: Stage = match @stage {
+    :falling(level) => :looking(level)
+    :looking(level) => if level + 1 < @depth { :falling(level + 1) } else { :marking(none) }
+    :drilling(mark, level) if level + 1 < @depth => :drilling(mark, level + 1)
+    :drilling(mark, _) => :finished(mark)
+    :marking(_) | :finished(_) => return
+  }
+
+  @enter(next)
+}
+
+fn Round.enter(edit self, stage: Stage) {
+  require if stage is :falling(level) | :looking(level) | :drilling(_, level) {
+    0 <= level < @depth
+  }
+
+  self = Round { ..self, stage, elapsed: 0 }
+}
