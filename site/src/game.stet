@@ -1,0 +1,55 @@
+// The state of the game, and the moves that the player can make.
+import ./rules/builder { Address }
+import ./rules/round { Pace, Round, Stage }
+import ./rules/town { Depth }
+
+// After a stall, or in a tab that was hidden, no more than this many milliseconds count as passed.
+const longest_frame = 250
+
+pub var address = Address { number: builder.sample_number, depth: 3 }
+
+// This is none on the first screen.
+pub var round: Round? = none
+
+pub live town = builder.build(@address)
+pub live stage: Stage? = @round?.stage
+
+// How much of its time the stage has used, from 0 to 1.
+pub live progress = progress_of(@round) else 0.0
+
+fn progress_of(playing: Round?) -> F64? {
+  current = try playing
+  F64(current.elapsed) / F64(try current.time_allowed())
+}
+
+task keep_time {
+  run while @round?.time_allowed() is not none
+
+  var last_frame = await frame_time()
+  loop {
+    now = await frame_time()
+    if edit @round is some(current) {
+      current.pass_time((now - last_frame).clamp(0, longest_frame))
+    }
+
+    last_frame = now
+  }
+}
+
+fn frame_time() -> Int {
+  (await Window.next_frame()).to_int() else panic("a frame has no time")
+}
+
+pub fn start(depth: Depth, pace: Pace) {
+  @address = Address { number: 1 + Random.below(builder.last_number), depth }
+  @round = Round(depth, pace)
+}
+
+pub fn hurry() {
+  if edit @round is some(current) { current.hurry() }
+}
+
+pub fn leave() {
+  @round = none
+  @address.number = builder.sample_number
+}

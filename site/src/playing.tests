@@ -1,0 +1,43 @@
+// Helpers that play the page as a person would, by reading what it draws.
+import test_tabs { BrowserTab, css, open_tab, wait }
+import ./rules/grid { Cell }
+
+// A low frame rate keeps long games quick to test.
+pub fn open_game(address: Str = "/") -> BrowserTab {
+  tab = open_tab(address)
+  tab.set_frame_rate(10)
+  tab
+}
+
+pub fn attribute(tab: BrowserTab, selector: Str, name: Str) -> Text {
+  tab.attribute(css(selector), name) else panic("{selector} has no {name}")
+}
+
+// The cells that a path fills. Each is a square that begins "M80 120h".
+pub fn filled_cells(tab: BrowserTab, selector: Str) -> List<Cell> {
+  var cells = List<Cell>()
+  for square in attribute(tab, selector, "d").split('M') {
+    (x, some(y)) = square.cut('h').0.cut(' ') else continue
+    cells.push(Cell { column: number(x) / 40, row: number(y) / 40 })
+  }
+
+  cells
+}
+
+pub fn number(text: Str) -> Int { text.to_int() else panic("{text} isn't a number") }
+
+pub fn heading(tab: BrowserTab) -> Text { tab.texts(css(".story h2")).join("|") }
+
+// Follows the hen all the way down and climbs back up. Gives each plan's open cells.
+pub fn read_plans(tab: BrowserTab) -> List<List<Cell>> {
+  var plans = List<List<Cell>>()
+  loop {
+    wait(1300ms)
+    plans.push(filled_cells(tab, ".plan .open"))
+    if tab.is_visible("Climb back up") { break }
+    tab.click("Next floor")
+  }
+
+  tab.click("Climb back up")
+  plans
+}

@@ -1,0 +1,35 @@
+// What's on the board at each stage of a round.
+import ../game
+import ../words
+import ./board { Board, Fuse }
+import ./plan { Plan, Rock }
+import ./shapes { board_size }
+
+pub view Scene() {
+  <div class="scene">
+    match game.stage {
+      some(:falling(level)) => <Glance level={level} is_lit={false}/>
+      some(:looking(level)) => <Glance level={level} is_lit={true}/>
+      else => {}
+    }
+  </div>
+}
+
+view Glance(level: Int, is_lit: Bool) {
+  live floor = game.town.floors[level]
+  live label = if is_lit { words.describe_plan(@floor) } else { "It's too dark to see." }
+
+  <Board class="level-{level}" landmarks={game.town.landmarks} role="img" aria-label={@label}>
+    if is_lit {
+      <Plan floor={@floor}/>
+    } else {
+      <g class="dark-floor">
+        <Rock/>
+        <text x={board_size / 2} y={board_size / 2}>{level + 1}</text>
+      </g>
+    }
+    view above() {
+      <Fuse burnt={if is_lit { game.progress } else { 0.0 }}/>
+    }
+  </Board>
+}

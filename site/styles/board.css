@@ -1,0 +1,25 @@
+/* The board, and what's drawn on it. */
+.board { display: block; width: 100%; border-radius: 14px; box-shadow: 0 12px 40px #0008; user-select: none }
+.board text { text-anchor: middle; dominant-baseline: central; font-family: var(--font-heading) }
+
+.paper { fill: var(--paper) }
+.ruler { fill: #76604a; font-size: 14px }
+.grid-lines { stroke: var(--outline); stroke-opacity: 0.13; pointer-events: none }
+.neatline { fill: none; stroke: var(--outline); stroke-width: 2 }
+.landmark circle:first-child { fill: var(--paper); stroke: var(--outline); stroke-width: 2 }
+
+.rock { fill: color-mix(in oklab, var(--ink) 52%, #1c120c) }
+.hatch { stroke: #000; stroke-opacity: 0.17; stroke-width: 1.5 }
+.plan { animation: appear 0.15s }
+.plan .open { fill: #fff6dd }
+.plan .streets { fill: #ead7ab }
+.plan .walls { stroke: #1c120c; stroke-width: 4; stroke-linecap: round }
+.sign { color: var(--ink); opacity: 0.75 }
+
+.dark-floor .rock { fill: color-mix(in oklab, var(--ink) 25%, #140d08) }
+.dark-floor text { fill: var(--ink); font-size: 190px }
+
+.fuse .ash { fill: #e0d2b2 }
+.fuse .left { fill: var(--ink) }
+
+@keyframes appear { from { opacity: 0 } }
