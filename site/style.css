@@ -5,6 +5,9 @@
 @palette { color: #f2b63c; gray: warm }
 
 :root {
+  background: radial-gradient(120% 90% at 45% 30%, #3a281b, var(--soil)) fixed var(--soil);
+  min-height: 100%;
+  --font-size: 1rem;
   --font-heading: "Iowan Old Style", "Palatino Linotype", Palatino, Georgia, serif;
   --radius: 10px;
   --soil: #21160f;

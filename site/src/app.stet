@@ -1,6 +1,7 @@
 // The page: a board, and beside it the words and buttons for the stage that the round is in.
 import ./game
 import ./views/chase { Chase }
+import ./views/marking { Marking }
 import ./views/scene { Scene }
 
 view Page() {
@@ -13,6 +14,7 @@ view Page() {
           level={level}
           is_lit={game.stage is some(:looking(_))}
         />
+        some(:marking(mark)) => <Marking mark={mark}/>
         else => <div class="controls">
           <button class="primary" on.click={game.start(3, :trot)}>"Follow the hen"</button>
         </div>

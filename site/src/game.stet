@@ -1,5 +1,6 @@
 // The state of the game, and the moves that the player can make.
 import ./rules/builder { Address }
+import ./rules/grid { Cell }
 import ./rules/round { Pace, Round, Stage }
 import ./rules/town { Depth }
 
@@ -47,6 +48,16 @@ pub fn start(depth: Depth, pace: Pace) {
 
 pub fn hurry() {
   if edit @round is some(current) { current.hurry() }
+}
+
+pub fn mark(cell: Cell) {
+  if edit @round is some(current) { current.mark(cell) }
+}
+
+pub fn drill() {
+  // The player can see that a landmark is solid, so a mark on one would say nothing of her memory.
+  if @stage is some(:marking(some(cell))) and @town.landmark_at(cell) is not none { return }
+  if edit @round is some(current) { _ = current.drill() }
 }
 
 pub fn leave() {

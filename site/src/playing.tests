@@ -41,3 +41,11 @@ pub fn read_plans(tab: BrowserTab) -> List<List<Cell>> {
   tab.click("Climb back up")
   plans
 }
+
+pub fn mark(tab: BrowserTab, cell: Cell) { tab.click(css("[data-cell={cell.name()}]")) }
+
+// The cell on which a mark or a landmark is centered, by a transform such as "translate(60 100)".
+pub fn cell_under(tab: BrowserTab, selector: Str) -> Cell {
+  (x, y) = attribute(tab, selector, "transform").replace("translate(", "").replace(")", "").cut(' ')
+  Cell { column: number(x) / 40, row: number(y else "") / 40 }
+}

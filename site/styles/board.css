@@ -22,4 +22,15 @@
 .fuse .ash { fill: #e0d2b2 }
 .fuse .left { fill: var(--ink) }
 
+.surface { border-radius: 14px; outline-offset: 3px }
+.grass { fill: #a9c673 }
+.tufts { fill: none; stroke: #7fa34e; stroke-width: 1.5; stroke-linecap: round }
+.spot { fill: transparent; cursor: crosshair }
+@media (hover: hover) { .spot:hover { fill: #fff7 } }
+
+.mark { pointer-events: none; fill: none; stroke-linecap: round }
+.mark .halo { stroke: #fff; stroke-width: 8 }
+.mark .cross { stroke: #c22d1c; stroke-width: 4 }
+.sightlines { fill: #fff4; pointer-events: none }
+
 @keyframes appear { from { opacity: 0 } }

@@ -1,5 +1,6 @@
 /* The page's frame, and the words and buttons beside the board. */
-body { background: radial-gradient(120% 90% at 45% 30%, #3a281b, var(--soil)) fixed var(--soil) }
+body { background: none }
+h1, h2, h3 { font-family: var(--font-heading) }
 
 .page {
   /* The board is square, so the window's height limits how wide the page can be. */
@@ -28,3 +29,4 @@ main {
 .controls { grid-area: controls; display: grid; gap: 0.7rem }
 .controls button.primary { min-height: 3rem; font-size: 1.05rem; font-weight: 600 }
 button[aria-disabled="true"] { opacity: 0.5 }
+.hint { color: #c3b092; font-size: 0.9rem; text-align: center }

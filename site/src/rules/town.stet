@@ -75,6 +75,10 @@ pub fn Town.of(take floors: List<Floor>, take landmarks: List<Landmark>) -> Town
 
 pub fn Town.depth(self) -> Depth { @floors.size }
 
+pub fn Town.landmark_at(self, cell: Cell) -> LandmarkKind? {
+  @landmarks.first_where(landmark => landmark.cell == cell)?.kind
+}
+
 fn false_patches_without(floors: [Floor], left_out: Int) -> List<List<Cell>> {
   require 0 <= left_out < floors.size
   claim every patch in result { is_false_patch(patch, floors, left_out) }

@@ -4,12 +4,14 @@ import ../words
 import ./board { Board, Fuse }
 import ./plan { Plan, Rock }
 import ./shapes { board_size }
+import ./surface { Surface }
 
 pub view Scene() {
   <div class="scene">
     match game.stage {
       some(:falling(level)) => <Glance level={level} is_lit={false}/>
       some(:looking(level)) => <Glance level={level} is_lit={true}/>
+      some(:marking(mark)) => <Surface mark={mark}/>
       else => {}
     }
   </div>

@@ -1,6 +1,6 @@
 import test_tabs { css, wait }
-import ./playing { attribute, heading, open_game, read_plans }
-import ./rules/patch { patches }
+import ../playing { attribute, heading, open_game, read_plans }
+import ../rules/patch { patches }
 
 with test_tabs
 
