@@ -1,6 +1,7 @@
 @import "stet/look";
 @import "./styles/layout.css";
 @import "./styles/board.css";
+@import "./styles/stack.css";
 
 @palette { color: #f2b63c; gray: warm }
 

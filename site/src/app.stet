@@ -1,6 +1,7 @@
 // The page: a board, and beside it the words and buttons for the stage that the round is in.
 import ./game
 import ./views/chase { Chase }
+import ./views/drilling { Drilling }
 import ./views/marking { Marking }
 import ./views/scene { Scene }
 
@@ -15,7 +16,8 @@ view Page() {
           is_lit={game.stage is some(:looking(_))}
         />
         some(:marking(mark)) => <Marking mark={mark}/>
-        else => <div class="controls">
+        some(:drilling(mark, _) | :finished(mark)) => <Drilling mark={mark}/>
+        none => <div class="controls">
           <button class="primary" on.click={game.start(3, :trot)}>"Follow the hen"</button>
         </div>
       }

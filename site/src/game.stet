@@ -18,6 +18,16 @@ pub live stage: Stage? = @round?.stage
 // How much of its time the stage has used, from 0 to 1.
 pub live progress = progress_of(@round) else 0.0
 
+// How many floors the drill has come to.
+pub live floors_reached = match @stage {
+  some(:drilling(_, level)) => level + 1
+  some(:finished(_)) => @address.depth
+  else => 0
+}
+
+// The levels whose tracings are on the stack.
+pub live stacked = List.filled_by(@floors_reached, level => level)
+
 fn progress_of(playing: Round?) -> F64? {
   current = try playing
   F64(current.elapsed) / F64(try current.time_allowed())
@@ -44,6 +54,10 @@ fn frame_time() -> Int {
 pub fn start(depth: Depth, pace: Pace) {
   @address = Address { number: 1 + Random.below(builder.last_number), depth }
   @round = Round(depth, pace)
+}
+
+pub fn play_again(depth: Depth) {
+  if @round is some(last) { start(depth, last.pace) }
 }
 
 pub fn hurry() {

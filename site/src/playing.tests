@@ -49,3 +49,18 @@ pub fn cell_under(tab: BrowserTab, selector: Str) -> Cell {
   (x, y) = attribute(tab, selector, "transform").replace("translate(", "").replace(")", "").cut(' ')
   Cell { column: number(x) / 40, row: number(y else "") / 40 }
 }
+
+// The cells that are open on exactly these levels, of the plans that were read.
+pub fn open_only_on(plans: [List<Cell>], levels: [Int]) -> List<Cell> {
+  grid.all_cells().filter(cell => {
+    List
+      .filled_by(plans.size, level => plans[level].has(cell) == levels.has(level))
+      .all(agrees => agrees)
+  })
+}
+
+pub fn dig(tab: BrowserTab, cell: Cell) {
+  mark(tab, cell)
+  tab.click("Start the drill")
+  wait(10s)
+}

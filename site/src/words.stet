@@ -1,5 +1,6 @@
 // The names that the page gives to things.
 import ./rules/floor { Floor, Purpose }
+import ./rules/grid { Cell }
 import ./rules/town { LandmarkKind }
 
 pub fn purpose_name(purpose: Purpose) -> Text { purpose.name.replace("_", " ") }
@@ -21,3 +22,19 @@ pub fn describe_plan(floor: Floor) -> Text {
     })
     .join(", ")
 }
+
+// What a drill meets at this cell.
+pub fn finding(floor: Floor, cell: Cell) -> Text {
+  if floor.room_at(cell) is some(room) { return "the {purpose_name(room.purpose)}" }
+  if floor.is_open(cell) { "a street" } else { "solid rock" }
+}
+
+// Levels as the player counts them, as in "1, 3 and 4".
+pub fn floor_numbers(levels: [Int]) -> Text {
+  numbers = levels.map(level => "{level + 1}")
+  if numbers.size < 2 { return numbers.join("") }
+  "{numbers[..numbers.size - 1].join(", ")} and {numbers[numbers.size - 1]}"
+}
+
+expect floor_numbers([0]) == "1"
+expect floor_numbers([0, 2, 3]) == "1, 3 and 4"

@@ -47,6 +47,8 @@ pub data Floor { rooms: List<Room>, streets: List<Cell> }
 
 pub fn Floor.has_room_at(self, cell: Cell) -> Bool { @rooms.any(room => room.block.has(cell)) }
 
+pub fn Floor.room_at(self, cell: Cell) -> Room? { @rooms.first_where(room => room.block.has(cell)) }
+
 pub fn Floor.is_open(self, cell: Cell) -> Bool { @has_room_at(cell) or @streets.has(cell) }
 
 pub fn Floor.open_cells(self) -> List<Cell> {

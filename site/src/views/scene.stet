@@ -4,6 +4,7 @@ import ../words
 import ./board { Board, Fuse }
 import ./plan { Plan, Rock }
 import ./shapes { board_size }
+import ./stack { Stack }
 import ./surface { Surface }
 
 pub view Scene() {
@@ -12,7 +13,9 @@ pub view Scene() {
       some(:falling(level)) => <Glance level={level} is_lit={false}/>
       some(:looking(level)) => <Glance level={level} is_lit={true}/>
       some(:marking(mark)) => <Surface mark={mark}/>
-      else => {}
+      // One arm draws both stages, so that the sheets aren't dealt again when the drill stops.
+      some(:drilling(mark, _) | :finished(mark)) => <Stack mark={mark} levels={game.stacked}/>
+      none => {}
     }
   </div>
 }

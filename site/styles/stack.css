@@ -1,0 +1,47 @@
+/* The stack of tracings, and the drill's log beside it. */
+.light-table { fill: #fffdf4 }
+
+/* A deeper town has thinner paper, so that its whole stack is about as dark. */
+.stack-of-3 { --shade: 0.36 }
+.stack-of-4 { --shade: 0.31 }
+.stack-of-5 { --shade: 0.27 }
+.stack-of-6 { --shade: 0.24 }
+.stack-of-7 { --shade: 0.22 }
+
+.tracing {
+  mix-blend-mode: multiply;
+  transform-origin: 240px 240px;
+  animation: lay-down 0.7s cubic-bezier(0.2, 0.7, 0.2, 1);
+}
+.tracing:nth-of-type(even) { --slant: -1 }
+.vellum { fill: none; stroke: var(--ink); stroke-width: 2 }
+.shading { fill: var(--ink); fill-opacity: var(--shade) }
+.pencil { stroke: var(--ink); stroke-width: 2; stroke-opacity: 0.8; stroke-linecap: round }
+
+.lit { fill: var(--lamplight); fill-opacity: 0.8; animation: appear 0.3s 0.5s backwards }
+.true-patch {
+  stroke: #fff;
+  stroke-width: 4;
+  stroke-linecap: round;
+  filter: drop-shadow(0 0 7px #ffc21a) drop-shadow(0 0 1px var(--outline));
+  animation: appear 0.4s 0.6s backwards;
+}
+
+.log { display: grid; gap: 0.25rem; margin: 0; padding: 0; list-style: none }
+.log li {
+  display: flex;
+  align-items: center;
+  gap: 0.6rem;
+  min-height: 2.2rem;
+  padding-inline: 0.7rem;
+  border-radius: 8px;
+  background: color-mix(in oklab, var(--ink) 26%, var(--soil));
+}
+.finding { display: flex; align-items: center; gap: 0.4rem; margin-inline-start: auto; animation: appear 0.3s 0.5s backwards }
+.good { color: var(--good) }
+.bad { color: var(--bad) }
+
+@keyframes lay-down {
+  from { opacity: 0; transform: translate(calc(var(--slant, 1) * 70px), -60px) rotate(calc(var(--slant, 1) * 9deg)) scale(1.1) }
+  35% { opacity: 1 }
+}
