@@ -12,8 +12,12 @@ pub var address = Address { number: builder.sample_number, depth: 3 }
 // This is none on the first screen.
 pub var round: Round? = none
 
+// The levels whose tracings the player has lifted off the finished stack.
+var lifted = Set<Int>()
+
 pub live town = builder.build(@address)
 pub live stage: Stage? = @round?.stage
+pub live is_finished = @stage is some(:finished(_))
 
 // How much of its time the stage has used, from 0 to 1.
 pub live progress = progress_of(@round) else 0.0
@@ -26,7 +30,8 @@ pub live floors_reached = match @stage {
 }
 
 // The levels whose tracings are on the stack.
-pub live stacked = List.filled_by(@floors_reached, level => level)
+pub live stacked =
+  List.filled_by(@floors_reached, level => level).filter(level => not @lifted.has(level))
 
 fn progress_of(playing: Round?) -> F64? {
   current = try playing
@@ -54,6 +59,7 @@ fn frame_time() -> Int {
 pub fn start(depth: Depth, pace: Pace) {
   @address = Address { number: 1 + Random.below(builder.last_number), depth }
   @round = Round(depth, pace)
+  @lifted = Set<Int>()
 }
 
 pub fn play_again(depth: Depth) {
@@ -72,6 +78,10 @@ pub fn drill() {
   // The player can see that a landmark is solid, so a mark on one would say nothing of her memory.
   if @stage is some(:marking(some(cell))) and @town.landmark_at(cell) is not none { return }
   if edit @round is some(current) { _ = current.drill() }
+}
+
+pub fn set_stacked(level: Int, is_stacked: Bool) {
+  if is_stacked { @lifted.swap_remove(level) } else { @lifted.add(level) }
 }
 
 pub fn leave() {

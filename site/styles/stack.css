@@ -19,24 +19,25 @@
 .pencil { stroke: var(--ink); stroke-width: 2; stroke-opacity: 0.8; stroke-linecap: round }
 
 .lit { fill: var(--lamplight); fill-opacity: 0.8; animation: appear 0.3s 0.5s backwards }
-.true-patch {
-  stroke: #fff;
-  stroke-width: 4;
-  stroke-linecap: round;
-  filter: drop-shadow(0 0 7px #ffc21a) drop-shadow(0 0 1px var(--outline));
-  animation: appear 0.4s 0.6s backwards;
-}
+.true-patch { filter: drop-shadow(0 0 9px #ffd24d) }
+.true-patch .fill { fill: var(--lamplight) }
+.true-patch .edge { stroke: #fff; stroke-width: 4; stroke-linecap: round }
+.false-patches .fill { fill: #ff6a4d; fill-opacity: 0.5 }
+.false-patches .edge { stroke: #a31f0e; stroke-width: 4; stroke-dasharray: 6 8 12 8 6 0 }
 
 .log { display: grid; gap: 0.25rem; margin: 0; padding: 0; list-style: none }
-.log li {
+.log label {
   display: flex;
   align-items: center;
   gap: 0.6rem;
   min-height: 2.2rem;
+  opacity: 1;
+  color: inherit;
   padding-inline: 0.7rem;
   border-radius: 8px;
   background: color-mix(in oklab, var(--ink) 26%, var(--soil));
 }
+.log input { accent-color: var(--ink); opacity: 1 }
 .finding { display: flex; align-items: center; gap: 0.4rem; margin-inline-start: auto; animation: appear 0.3s 0.5s backwards }
 .good { color: var(--good) }
 .bad { color: var(--bad) }

@@ -79,6 +79,16 @@ pub fn Town.landmark_at(self, cell: Cell) -> LandmarkKind? {
   @landmarks.first_where(landmark => landmark.cell == cell)?.kind
 }
 
+// The cells that are open on these levels, whatever the other levels have there.
+pub fn Town.open_on(self, levels: [Int]) -> List<Cell> {
+  overlay(levels.map(level => @floors[level]))
+}
+
+// The false patches that show when only these levels are laid over each other.
+pub fn Town.false_patches_on(self, levels: [Int]) -> List<List<Cell>> {
+  patches(@open_on(levels)).filter(patch => not patch.has(@true_patch[0]))
+}
+
 fn false_patches_without(floors: [Floor], left_out: Int) -> List<List<Cell>> {
   require 0 <= left_out < floors.size
   claim every patch in result { is_false_patch(patch, floors, left_out) }

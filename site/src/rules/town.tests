@@ -39,3 +39,10 @@ test "a landmark in open space is refused" {
 }
 
 test "two floors are too few" { expect town_of(["o.o..", "o...o"]) is none }
+
+test "more false patches show as more floors are left out" {
+  town = town_of(["oo...o.o", "oo.o...o", "oo.o.o.."]) else panic("it was refused")
+  expect town.false_patches_on([0, 1, 2]).is_empty()
+  expect town.false_patches_on([0, 2]).map(patch => names(patch)) == ["F1"]
+  expect town.false_patches_on([2]).map(patch => names(patch)) == ["D1", "F1"]
+}

@@ -7,10 +7,8 @@ import ../rules/town { Depth }
 import ../words
 
 pub view Drilling(mark: Cell) {
-  live is_finished = game.stage is some(:finished(_))
-
   <div class="story" role="status">
-    if @is_finished {
+    if game.is_finished {
       <Verdict mark={mark}/>
     } else {
       <h2>"Drilling at {mark.name()}…"</h2>
@@ -23,7 +21,8 @@ pub view Drilling(mark: Cell) {
     <ol class="log" aria-label="What the drill met">
       for level in 0..game.town.depth() { <LogRow level={level} mark={mark}/> }
     </ol>
-    if @is_finished {
+    if game.is_finished {
+      <StackHint/>
       <WhatNext is_clear={shaft.outcome(game.town, mark) == :clear}/>
     }
   </div>
@@ -58,16 +57,40 @@ view Verdict(mark: Cell) {
 
 view LogRow(level: Int, mark: Cell) {
   live floor = game.town.floors[level]
+  live is_open = @floor.is_open(mark)
 
   <li class="level-{level}">
-    <span class="floor-name">"Floor {level + 1}"</span>
-    if level < game.floors_reached {
-      <span class="finding" class.good={@floor.is_open(mark)} class.bad={not @floor.is_open(mark)}>
-        {words.finding(@floor, mark)}
-        <Icon name={if @floor.is_open(mark) { icons.check } else { icons.x }}/>
-      </span>
-    }
+    <label>
+      <input
+        type="checkbox"
+        aria-label="Stack floor {level + 1}"
+        checked={game.stacked.has(level)}
+        disabled={not game.is_finished}
+        on.change={game.set_stacked(level, checked)}
+      />
+      "Floor {level + 1}"
+      if level < game.floors_reached {
+        <span class="finding" class.good={@is_open} class.bad={not @is_open}>
+          {words.finding(@floor, mark)}
+          <Icon name={if @is_open { icons.check } else { icons.x }}/>
+        </span>
+      }
+    </label>
   </li>
+}
+
+view StackHint() {
+  live false_count = game.town.false_patches_on(game.stacked).size
+
+  <p class="hint" role="status">
+    if game.stacked.size == game.town.depth() {
+      "Untick a floor to lift its sheet."
+    } else if game.stacked.is_empty() {
+      "Tick a floor to see its plan."
+    } else {
+      "That leaves {@false_count.with_noun("false patch", "false patches")}, in red."
+    }
+  </p>
 }
 
 view WhatNext(is_clear: Bool) {

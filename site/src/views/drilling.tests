@@ -13,6 +13,12 @@ fn after_the_chase() -> (BrowserTab, List<List<Cell>>) {
   (tab, read_plans(tab))
 }
 
+fn false_patches_without(plans: [List<Cell>], forgotten: Int) -> List<List<Cell>> {
+  kept = [0, 1, 2].filter(level => level != forgotten)
+  imagined = patches(plans[kept[0]].filter(cell => plans[kept[1]].has(cell)))
+  imagined.filter(patch => not patch.any(cell => plans[forgotten].has(cell)))
+}
+
 test "the plans stack up one at a time, and the light narrows to what's open on all of them" {
   (tab, plans) = after_the_chase()
   target = open_only_on(plans, [0, 1, 2])[0]
@@ -50,10 +56,7 @@ test "a clear shaft leads on to a deeper town" {
 test "whichever floor is forgotten, there's a false patch, and digging there names that floor" {
   forgotten = each(0, 1, 2)
   (tab, plans) = after_the_chase()
-  kept = [0, 1, 2].filter(level => level != forgotten)
-  imagined = patches(plans[kept[0]].filter(cell => plans[kept[1]].has(cell)))
-  false_patches = imagined.filter(patch => not patch.any(cell => plans[forgotten].has(cell)))
-  dig(tab, false_patches[0][0])
+  dig(tab, false_patches_without(plans, forgotten)[0][0])
   expect heading(tab) == "Floor {forgotten + 1} slipped"
   expect tab.texts(css(".finding")).map(text => text == "solid rock")
     == [0, 1, 2].map(level => level == forgotten)
@@ -66,4 +69,36 @@ test "a shaft that meets rock twice says where" {
   dig(tab, open_only_on(plans, [1])[0])
   expect heading(tab) == "Solid rock"
   expect tab.has_text(css(".story"), "on floors 1 and 3.")
+}
+
+test "lifting any one sheet shows its false patches, and putting it back hides them" {
+  lifted = each(0, 1, 2)
+  (tab, plans) = after_the_chase()
+  dig(tab, plans[0][0])
+  expect filled_cells(tab, ".true-patch .fill").sorted_by(cell => cell.index())
+    == open_only_on(plans, [0, 1, 2])
+  expect filled_cells(tab, ".false-patches .fill").is_empty()
+
+  tab.click("Stack floor {lifted + 1}")
+  expected = false_patches_without(plans, lifted)
+  expect tab.count(css(".tracing")) == 2 and tab.count(css(".tracing.level-{lifted}")) == 0
+  expect filled_cells(tab, ".false-patches .fill") == expected.flat_map(patch => patch)
+  expect tab.has_text(css(".hint"), "That leaves {expected.size} false patch")
+
+  tab.click("Stack floor {lifted + 1}")
+  expect tab.count(css(".tracing")) == 3 and filled_cells(tab, ".false-patches .fill").is_empty()
+}
+
+test "sheets can't be lifted while drilling, and lifted ones are back for the next town" {
+  (tab, plans) = after_the_chase()
+  dig(tab, open_only_on(plans, [1])[0])
+  for floor in 1..=3 { tab.click("Stack floor {floor}") }
+  expect tab.count(css(".tracing")) == 0 and tab.is_visible("Tick a floor to see its plan.")
+
+  tab.click("Try another town")
+  mark(tab, read_plans(tab)[0][0])
+  tab.click("Start the drill")
+  expect tab.is_disabled("Stack floor 1") and tab.count(css(".true-patch")) == 0
+  wait(5s)
+  expect tab.count(css(".tracing")) == 3
 }

@@ -14,7 +14,11 @@ pub view Scene() {
       some(:looking(level)) => <Glance level={level} is_lit={true}/>
       some(:marking(mark)) => <Surface mark={mark}/>
       // One arm draws both stages, so that the sheets aren't dealt again when the drill stops.
-      some(:drilling(mark, _) | :finished(mark)) => <Stack mark={mark} levels={game.stacked}/>
+      some(:drilling(mark, _) | :finished(mark)) => <Stack
+        mark={mark}
+        levels={game.stacked}
+        shows_answer={game.is_finished}
+      />
       none => {}
     }
   </div>

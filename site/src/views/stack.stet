@@ -1,19 +1,14 @@
 // The plans as sheets of tracing paper on a light table. Each sheet shades its own rock, so the
 // light only gets through where all of them are open.
 import ../game
-import ../rules/floor { Floor, overlay }
+import ../rules/floor { Floor }
 import ../rules/grid { Cell }
 import ./board { Board }
 import ./shapes { board_size }
 import ./surface { Mark }
 
-pub view Stack(levels: [Int], mark: Cell?) {
-  live lit = if levels.is_empty() {
-    []
-  } else {
-    overlay(levels.map(level => game.town.floors[level]))
-  }
-
+pub view Stack(levels: [Int], mark: Cell?, shows_answer: Bool) {
+  live lit = game.town.open_on(levels)
   live label = "The stack of tracings, with {levels.size.with_noun("sheet", "sheets")} on it."
 
   <Board
@@ -24,14 +19,28 @@ pub view Stack(levels: [Int], mark: Cell?) {
   >
     <rect class="light-table" width={board_size} height={board_size}/>
     for level in levels { <Sheet floor={game.town.floors[level]} level={level}/> }
-    <path class="lit" key={levels.size} d={shapes.area(@lit)}/>
+    if shows_answer {
+      <Answer levels={levels}/>
+    } else {
+      <path class="lit" key={levels.size} d={shapes.area(@lit)}/>
+    }
     view above() {
-      if levels.size == game.town.depth() {
-        <path class="true-patch" d={shapes.outline(game.town.true_patch)}/>
-      }
       if mark is some(cell) { <Mark cell={cell}/> }
     }
   </Board>
+}
+
+view Answer(levels: [Int]) {
+  live false_cells = game.town.false_patches_on(levels).flat_map(patch => patch)
+
+  <g class="false-patches">
+    <path class="fill" d={shapes.area(@false_cells)}/>
+    <path class="edge" d={shapes.outline(@false_cells)}/>
+  </g>
+  <g class="true-patch">
+    <path class="fill" d={shapes.area(game.town.true_patch)}/>
+    <path class="edge" d={shapes.outline(game.town.true_patch)}/>
+  </g>
 }
 
 view Sheet(floor: Floor, level: Int) {
