@@ -2,6 +2,7 @@
 @import "./styles/layout.css";
 @import "./styles/board.css";
 @import "./styles/stack.css";
+@import "./styles/hen.css";
 
 @palette { color: #f2b63c; gray: warm }
 

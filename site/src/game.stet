@@ -1,6 +1,7 @@
 // The state of the game, and the moves that the player can make.
 import ./rules/builder { Address }
 import ./rules/grid { Cell }
+import ./rules/hen { Position }
 import ./rules/round { Pace, Round, Stage }
 import ./rules/town { Depth }
 
@@ -15,12 +16,24 @@ pub var round: Round? = none
 // The levels whose tracings the player has lifted off the finished stack.
 var lifted = Set<Int>()
 
+var is_motion_reduced = Window.matches_media("(prefers-reduced-motion: reduce)")
+
 pub live town = builder.build(@address)
 pub live stage: Stage? = @round?.stage
 pub live is_finished = @stage is some(:finished(_))
 
 // How much of its time the stage has used, from 0 to 1.
 pub live progress = progress_of(@round) else 0.0
+
+pub live hen_runs = hen.runs(@town.floors)
+
+// This is none unless she's being chased.
+pub live hen_position: Position? = match @stage {
+  some(:falling(level)) => hen.position(@hen_runs[level], 0.0)
+  some(:looking(level)) =>
+    hen.position(@hen_runs[level], if @is_motion_reduced { 0.0 } else { @progress })
+  else => none
+}
 
 // How many floors the drill has come to.
 pub live floors_reached = match @stage {

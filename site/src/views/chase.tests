@@ -1,5 +1,5 @@
 import test_tabs { css, wait }
-import ../playing { attribute, heading, open_game, read_plans }
+import ../playing { attribute, cell_under, filled_cells, heading, open_game, read_plans }
 import ../rules/patch { patches }
 
 with test_tabs
@@ -78,4 +78,19 @@ test "giving up stops the clock, and the next town starts from the top" {
   tab.click("Follow the hen")
   wait(6500ms)
   expect heading(tab) == "Floor 1 of 3" and tab.count(css(".plan")) == 1
+}
+
+test "the hen runs through open space, and drops through the hole to the next floor" {
+  tab = open_game()
+  tab.click("Follow the hen")
+  wait(1300ms)
+  (open, hole) = (filled_cells(tab, ".plan .open"), cell_under(tab, ".hole"))
+  expect cell_under(tab, ".runaway") != hole
+  for _ in 0..11 {
+    wait(500ms)
+    expect open.has(cell_under(tab, ".runaway"))
+  }
+
+  wait(600ms)
+  expect heading(tab) == "Floor 2 of 3" and cell_under(tab, ".runaway") == hole
 }

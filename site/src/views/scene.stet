@@ -2,8 +2,9 @@
 import ../game
 import ../words
 import ./board { Board, Fuse }
+import ./hen { Hen }
 import ./plan { Plan, Rock }
-import ./shapes { board_size }
+import ./shapes { board_size, cell_size }
 import ./stack { Stack }
 import ./surface { Surface }
 
@@ -31,6 +32,9 @@ view Glance(level: Int, is_lit: Bool) {
   <Board class="level-{level}" landmarks={game.town.landmarks} role="img" aria-label={@label}>
     if is_lit {
       <Plan floor={@floor}/>
+      if level + 1 < game.town.depth() and game.hen_runs[level].last() is some(hole) {
+        <ellipse class="hole" rx="13" ry="10" transform={shapes.centered_on(hole)}/>
+      }
     } else {
       <g class="dark-floor">
         <Rock/>
@@ -38,7 +42,17 @@ view Glance(level: Int, is_lit: Bool) {
       </g>
     }
     view above() {
+      <Runaway is_lit={is_lit}/>
       <Fuse burnt={if is_lit { game.progress } else { 0.0 }}/>
     }
   </Board>
+}
+
+view Runaway(is_lit: Bool) {
+  if game.hen_position is some(position) {
+    (x, y) = ((position.x + 0.5) * F64(cell_size), (position.y + 0.5) * F64(cell_size))
+    <g class="runaway" transform="translate({x.to_fixed(0)} {y.to_fixed(0)})">
+      <Hen pose={if is_lit { :running } else { :flying }} faces_left={position.faces_left}/>
+    </g>
+  }
 }
