@@ -3,6 +3,7 @@
 @import "./styles/board.css";
 @import "./styles/stack.css";
 @import "./styles/hen.css";
+@import "./styles/cutaway.css";
 
 @palette { color: #f2b63c; gray: warm }
 

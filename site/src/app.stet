@@ -1,6 +1,7 @@
 // The page: a board, and beside it the words and buttons for the stage that the round is in.
 import ./game
 import ./views/chase { Chase }
+import ./views/cutaway { Cutaway }
 import ./views/drilling { Drilling }
 import ./views/marking { Marking }
 import ./views/scene { Scene }
@@ -9,6 +10,7 @@ view Page() {
   <div class="page dark">
     <header><h1>"Dig Straight Down"</h1></header>
     <main>
+      <Cutaway/>
       <Scene/>
       match game.stage {
         some(:falling(level) | :looking(level)) => <Chase

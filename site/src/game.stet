@@ -25,6 +25,11 @@ pub live is_finished = @stage is some(:finished(_))
 // How much of its time the stage has used, from 0 to 1.
 pub live progress = progress_of(@round) else 0.0
 
+pub live chased_level: Int? = match @stage {
+  some(:falling(level) | :looking(level)) => level
+  else => none
+}
+
 pub live hen_runs = hen.runs(@town.floors)
 
 // This is none unless she's being chased.
@@ -34,6 +39,9 @@ pub live hen_position: Position? = match @stage {
     hen.position(@hen_runs[level], if @is_motion_reduced { 0.0 } else { @progress })
   else => none
 }
+
+// Where the shaft is, once the drill has started.
+pub live shaft: Cell? = @stage?.drilled()
 
 // How many floors the drill has come to.
 pub live floors_reached = match @stage {

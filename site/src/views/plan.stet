@@ -31,7 +31,7 @@ view Sign(room: Room) {
   </g>
 }
 
-table icon_for(purpose: Purpose) -> icons.Drawing {
+pub table icon_for(purpose: Purpose) -> icons.Drawing {
   :bakery     => icons.croissant
   :bathhouse  => icons.bath
   :chapel     => icons.bell
