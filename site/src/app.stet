@@ -1,14 +1,17 @@
 // The page: a board, and beside it the words and buttons for the stage that the round is in.
 import ./game
+import ./views/board { Hatching }
 import ./views/chase { Chase }
 import ./views/cutaway { Cutaway }
 import ./views/drilling { Drilling }
 import ./views/marking { Marking }
 import ./views/scene { Scene }
+import ./views/welcome { Welcome }
 
 view Page() {
   <div class="page dark">
     <header><h1>"Dig Straight Down"</h1></header>
+    <Hatching/>
     <main>
       <Cutaway/>
       <Scene/>
@@ -19,9 +22,7 @@ view Page() {
         />
         some(:marking(mark)) => <Marking mark={mark}/>
         some(:drilling(mark, _) | :finished(mark)) => <Drilling mark={mark}/>
-        none => <div class="controls">
-          <button class="primary" on.click={game.start(3, :trot)}>"Follow the hen"</button>
-        </div>
+        none => <Welcome/>
       }
     </main>
   </div>

@@ -2,22 +2,26 @@
 import ./rules/builder { Address }
 import ./rules/grid { Cell }
 import ./rules/hen { Position }
-import ./rules/round { Pace, Round, Stage }
+import ./rules/round { Round, Stage }
 import ./rules/town { Depth }
+import ./settings
 
 // After a stall, or in a tab that was hidden, no more than this many milliseconds count as passed.
 const longest_frame = 250
 
-pub var address = Address { number: builder.sample_number, depth: 3 }
+// The first screen shows this town with its shaft already dug.
+const example = Address { number: 706, depth: 3 }
 
-// This is none on the first screen.
-pub var round: Round? = none
+// These are none on the first screen.
+var visited: Address? = none
+var round: Round? = none
 
 // The levels whose tracings the player has lifted off the finished stack.
 var lifted = Set<Int>()
 
 var is_motion_reduced = Window.matches_media("(prefers-reduced-motion: reduce)")
 
+pub live address = @visited else example
 pub live town = builder.build(@address)
 pub live stage: Stage? = @round?.stage
 pub live is_finished = @stage is some(:finished(_))
@@ -41,12 +45,12 @@ pub live hen_position: Position? = match @stage {
 }
 
 // Where the shaft is, once the drill has started.
-pub live shaft: Cell? = @stage?.drilled()
+pub live shaft: Cell? = if @stage is some(now) { now.drilled() } else { @town.true_patch[0] }
 
 // How many floors the drill has come to.
 pub live floors_reached = match @stage {
   some(:drilling(_, level)) => level + 1
-  some(:finished(_)) => @address.depth
+  some(:finished(_)) | none => @address.depth
   else => 0
 }
 
@@ -77,14 +81,11 @@ fn frame_time() -> Int {
   (await Window.next_frame()).to_int() else panic("a frame has no time")
 }
 
-pub fn start(depth: Depth, pace: Pace) {
-  @address = Address { number: 1 + Random.below(builder.last_number), depth }
-  @round = Round(depth, pace)
+pub fn start_new(depth: Depth) {
+  settings.set_depth(depth)
+  @visited = Address { number: 1 + Random.below(builder.last_number), depth }
+  @round = Round(depth, settings.pace)
   @lifted = Set<Int>()
-}
-
-pub fn play_again(depth: Depth) {
-  if @round is some(last) { start(depth, last.pace) }
 }
 
 pub fn hurry() {
@@ -107,5 +108,5 @@ pub fn set_stacked(level: Int, is_stacked: Bool) {
 
 pub fn leave() {
   @round = none
-  @address.number = builder.sample_number
+  @visited = none
 }

@@ -1,5 +1,5 @@
 /* The board, and what's drawn on it. */
-.board { display: block; width: 100%; border-radius: 14px; box-shadow: 0 12px 40px #0008; user-select: none }
+.board { display: block; overflow: visible; width: 100%; border-radius: 14px; box-shadow: 0 12px 40px #0008; user-select: none }
 .board text { text-anchor: middle; dominant-baseline: central; font-family: var(--font-heading) }
 
 .paper { fill: var(--paper) }
@@ -32,5 +32,23 @@
 .mark .halo { stroke: #fff; stroke-width: 8 }
 .mark .cross { stroke: #c22d1c; stroke-width: 4 }
 .sightlines { fill: #fff4; pointer-events: none }
+
+.example { display: grid; grid-template-columns: 1fr 1fr; gap: 1rem }
+.example figure { position: relative; margin: 0 }
+.example .ruler { display: none }
+.example .mark { animation: appear 0.4s 2.2s backwards }
+.example .true-patch { animation: appear 0.4s 1.8s backwards }
+.example .tracing { animation-delay: calc(var(--level) * 0.55s); animation-fill-mode: backwards }
+.example figcaption {
+  position: absolute;
+  inset: auto auto -0.55rem 50%;
+  translate: -50% 0;
+  padding: 0 0.7rem;
+  border-radius: 1rem;
+  background: var(--paper);
+  color: var(--outline);
+  font: 600 0.95rem/1.5 var(--font-heading);
+  white-space: nowrap;
+}
 
 @keyframes appear { from { opacity: 0 } }

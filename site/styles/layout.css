@@ -7,6 +7,7 @@ h1, h2, h3 { font-family: var(--font-heading) }
   max-width: max(62rem, calc((100dvh - 7.5rem) * 1.42 + 27rem));
   margin-inline: auto;
   padding: 0 1.5rem 1.5rem;
+  overflow-x: clip;
   background: none;
   color: var(--paper);
 }
@@ -26,7 +27,28 @@ main {
 .story h2 { font-size: 1.7rem; line-height: 1.15; letter-spacing: 0 }
 .story p { color: #dccbb0 }
 
-.controls { grid-area: controls; display: grid; gap: 0.7rem }
+.controls { grid-area: controls; display: grid; gap: 0.75rem }
+:is(.story, .controls) p { margin: 0 }
 .controls button.primary { min-height: 3rem; font-size: 1.05rem; font-weight: 600 }
 button[aria-disabled="true"] { opacity: 0.5 }
 .hint { color: #c3b092; font-size: 0.9rem; text-align: center }
+
+.steps { display: grid; gap: 0.5rem; margin: 0; padding-inline-start: 1.4rem; color: #dccbb0 }
+.steps li { margin: 0 }
+.steps b, .steps ::marker { color: var(--lamplight); font-weight: 600 }
+
+.choice { display: flex; align-items: center; gap: 0.3rem }
+.choice > span { flex: 0 0 3.8rem; color: #c3b092 }
+.choice button { flex: 1; min-width: 0; min-height: 2.6rem; padding: 0; border: 1px solid #5a432f; background: #35251a }
+.choice button[aria-pressed="true"] { border-color: var(--paper); background: var(--paper); color: var(--outline); font-weight: 600 }
+
+@media (max-width: 62rem) {
+  .page { max-width: 38rem; padding-inline: 0.75rem }
+  .page > header { min-height: 3.5rem }
+  h1 { font-size: 1.4rem }
+
+  main { grid-template: "story story" "scene scene" "cutaway controls" / 1fr 2.3fr; gap: 0.75rem }
+  .story { gap: 0.3rem; align-content: start; min-height: 5rem; font-size: 0.9rem }
+  .story h2 { font-size: 1.35rem }
+  .steps { gap: 0.15rem }
+}

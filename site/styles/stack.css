@@ -9,13 +9,20 @@
 .stack-of-7 { --shade: 0.22 }
 
 .tracing {
-  mix-blend-mode: multiply;
   transform-origin: 240px 240px;
   animation: lay-down 0.7s cubic-bezier(0.2, 0.7, 0.2, 1);
 }
 .tracing:nth-of-type(even) { --slant: -1 }
-.vellum { fill: none; stroke: var(--ink); stroke-width: 2 }
-.shading { fill: var(--ink); fill-opacity: var(--shade) }
+.vellum {
+  fill: #fffaf0;
+  fill-opacity: 0.1;
+  stroke: var(--ink);
+  stroke-opacity: 0.5;
+  transform-origin: 240px 240px;
+  rotate: calc(var(--slant, 1) * (0.7deg + var(--level) * 0.15deg));
+}
+.shading { fill: color-mix(in oklab, var(--ink) 78%, #1c120c); fill-opacity: var(--shade) }
+.shading, .pencil { mix-blend-mode: multiply }
 .pencil { stroke: var(--ink); stroke-width: 2; stroke-opacity: 0.8; stroke-linecap: round }
 
 .lit { fill: var(--lamplight); fill-opacity: 0.8; animation: appear 0.3s 0.5s backwards }
@@ -37,7 +44,7 @@
   border-radius: 8px;
   background: color-mix(in oklab, var(--ink) 26%, var(--soil));
 }
-.log input { accent-color: var(--ink); opacity: 1 }
+.log input { margin: 0; align-self: center; opacity: 1 }
 .finding { display: flex; align-items: center; gap: 0.4rem; margin-inline-start: auto; animation: appear 0.3s 0.5s backwards }
 .good { color: var(--good) }
 .bad { color: var(--bad) }

@@ -8,11 +8,9 @@ import ./grid { Cell, Line }
 import ./streets
 import ./town { Depth, Landmark, LandmarkKind, Town }
 
-// The first screen gives away the answer to the sample, so that one is never played.
-pub const sample_number = 0
 pub const last_number = 9999
 
-pub type TownNumber = Int where 0 <= it <= last_number
+pub type TownNumber = Int where 1 <= it <= last_number
 
 // The same address always gives the same town, so it can be sent to a friend.
 pub data Address { number: TownNumber, depth: Depth }

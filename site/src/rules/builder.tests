@@ -38,5 +38,5 @@ test "the true patch may be anywhere" {
 test "every address has a town" {
   set_time_limit(5m)
   depth: Depth = each(3, 4, 5, 6, 7)
-  for number in 0..=last_number { expect build(Address { number, depth }).depth() == depth }
+  for number in 1..=last_number { expect build(Address { number, depth }).depth() == depth }
 }

@@ -1,13 +1,16 @@
 // The course of one round: a glance at each floor in turn, then a mark, and then the drill.
+import json { Json }
 import ./grid { Cell }
 import ./town { Depth }
 
 // Times are in milliseconds.
-pub table Pace | label: Str | glance: Int {
-  stroll       | "Stroll"   | 10_000
-  trot         | "Trot"     | 6000
-  sprint       | "Sprint"   | 3000
+pub table Pace | glance: Int {
+  stroll       | 10_000
+  trot         | 6000
+  sprint       | 3000
 }
+
+pub Pace is Json
 
 // The board is blank between floors, so that two plans can't be compared by their flicker.
 pub const fall_time = 1000

@@ -3,7 +3,10 @@ import ./floor { Floor, overlay }
 import ./grid { Cell, are_neighbors }
 import ./patch { is_connected, patches }
 
-pub type Depth = Int where 3 <= it <= 7
+pub const fewest_floors = 3
+pub const most_floors = 7
+
+pub type Depth = Int where fewest_floors <= it <= most_floors
 
 pub type LandmarkKind = well | oak | tower | windmill
 pub data Landmark { kind: LandmarkKind, cell: Cell }
@@ -37,7 +40,7 @@ pub type Town {
   // These are the false patches that appear when each level in turn is left out.
   pub readonly false_patches: List<List<List<Cell>>>,
 }
-  claim 3 <= @floors.size <= 7
+  claim fewest_floors <= @floors.size <= most_floors
   // Exactly one connected patch of cells is open on every level.
   claim @true_patch.size > 0 and is_connected(@true_patch)
   claim every cell: Cell {

@@ -11,11 +11,6 @@ const frame_size = board_size + 2 * margin
 // `children` are drawn under the landmarks, and `above` is drawn over them.
 pub view Board(landmarks: [Landmark], children: view(), above: view(), ...svg) {
   <svg class="board" viewBox="-{margin} -{margin} {frame_size} {frame_size}" ...>
-    <defs>
-      <pattern id="hatch" width="10" height="10" patternUnits="userSpaceOnUse">
-        <path class="hatch" d="M-1 1l2-2M0 10L10 0M9 11l2-2"/>
-      </pattern>
-    </defs>
     <rect class="paper" x={-margin} y={-margin} width={frame_size} height={frame_size} rx="12"/>
     children()
     <path class="grid-lines" d={shapes.grid_lines()}/>
@@ -43,4 +38,13 @@ pub view Fuse(burnt: F64) {
     <rect class="ash" width={board_size} height="8" rx="4"/>
     <rect class="left" width={(F64(board_size) * (1.0 - burnt)).to_fixed(1)} height="8" rx="4"/>
   </g>
+}
+
+// The page draws this once, for all the rock on it to use.
+pub view Hatching() {
+  <svg class="sr-only" aria-hidden="true">
+    <pattern id="hatch" width="10" height="10" patternUnits="userSpaceOnUse">
+      <path class="hatch" d="M-1 1l2-2M0 10L10 0M9 11l2-2"/>
+    </pattern>
+  </svg>
 }

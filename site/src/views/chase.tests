@@ -74,7 +74,7 @@ test "giving up stops the clock, and the next town starts from the top" {
   wait(9s)
   tab.click("Give up")
   wait(20s)
-  expect tab.count(css(".plan")) == 0
+  expect heading(tab) == "The hen has bolted underground"
   tab.click("Follow the hen")
   wait(6500ms)
   expect heading(tab) == "Floor 1 of 3" and tab.count(css(".plan")) == 1

@@ -97,8 +97,8 @@ view WhatNext(is_clear: Bool) {
   live depth = game.town.depth()
   live deeper = if is_clear { Depth.of(@depth + 1) } else { none }
 
-  <button class="primary" autofocus on.click={game.play_again(@deeper else @depth)}>
+  <button class="primary" autofocus on.click={game.start_new(@deeper else @depth)}>
     if @deeper is some(floors) { "Go deeper: {floors} floors" } else { "Try another town" }
   </button>
-  <button class="ghost" on.click={game.leave()}>"Change depth or pace"</button>
+  <button class="ghost" on.click={game.leave()}>"Change the floors or the glance"</button>
 }

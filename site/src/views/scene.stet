@@ -2,6 +2,7 @@
 import ../game
 import ../words
 import ./board { Board, Fuse }
+import ./example { Example }
 import ./hen { Hen }
 import ./plan { Plan, Rock }
 import ./shapes { board_size, cell_size }
@@ -20,7 +21,7 @@ pub view Scene() {
         levels={game.stacked}
         shows_answer={game.is_finished}
       />
-      none => {}
+      none => <Example/>
     }
   </div>
 }

@@ -46,8 +46,8 @@ view Answer(levels: [Int]) {
 view Sheet(floor: Floor, level: Int) {
   live solid_cells = grid.all_cells().filter(cell => not floor.is_open(cell))
 
-  <g class="tracing level-{level}">
-    <rect class="vellum" width={board_size} height={board_size}/>
+  <g class="tracing level-{level}" style.--level={level}>
+    <rect class="vellum" x="-24" y="-24" width={board_size + 48} height={board_size + 48}/>
     <path class="shading" d={shapes.area(@solid_cells)}/>
     <path class="pencil" d={shapes.outline(floor.open_cells())}/>
   </g>

@@ -1,0 +1,16 @@
+// The player's choices, which are kept in her browser.
+import json { Json }
+import storage
+import ./rules/round { Pace }
+import ./rules/town { Depth }
+
+data Settings { depth: Depth = 3, pace: Pace = :trot }
+Settings is Json
+
+live saved = storage.slot("settings", Settings {})
+
+pub live depth = @saved.value.depth
+pub live pace = @saved.value.pace
+
+pub fn set_depth(floors: Depth) { @saved.change(it => it.depth = floors) }
+pub fn set_pace(chosen: Pace) { @saved.change(it => it.pace = chosen) }

@@ -1,0 +1,32 @@
+// The first screen's worked example: three plans, and the stack that they make.
+import ../game
+import ../words
+import ./board { Board }
+import ./plan { Plan }
+import ./stack { Stack }
+import ./surface { Mark }
+
+pub view Example() {
+  <div class="example">
+    for level, floor in game.town.floors key level {
+      <figure>
+        <Board
+          class="level-{level}"
+          landmarks={game.town.landmarks}
+          role="img"
+          aria-label={words.describe_plan(floor)}
+        >
+          <Plan floor={floor}/>
+          view above() {
+            if game.shaft is some(cell) { <Mark cell={cell}/> }
+          }
+        </Board>
+        <figcaption>"Floor {level + 1}"</figcaption>
+      </figure>
+    }
+    <figure>
+      <Stack levels={[0, 1, 2]} mark={game.shaft} shows_answer={true}/>
+      <figcaption>"Open on all three"</figcaption>
+    </figure>
+  </div>
+}

@@ -1,0 +1,50 @@
+// The words and buttons of the first screen.
+import ../game
+import ../rules/round { Pace }
+import ../rules/town
+import ../settings
+
+pub view Welcome() {
+  <div class="story">
+    <h2>"The hen has bolted underground"</h2>
+    <p>"She's gone down through a buried town, and she'll need an air shaft."</p>
+    <ol class="steps">
+      <li><b>"Follow her down."</b> " You get one glance at the plan of each floor."</li>
+      <li><b>"Overlay them in your head."</b> " Just one patch is open on every floor."</li>
+      <li><b>"Mark it, and drill."</b> " The plans stack up to show if you were right."</li>
+    </ol>
+  </div>
+  <div class="controls">
+    <button class="primary" autofocus on.click={game.start_new(settings.depth)}>
+      "Follow the hen"
+    </button>
+    <DepthChoice/>
+    <PaceChoice/>
+  </div>
+}
+
+view DepthChoice() {
+  <div class="choice" role="group" aria-label="Floors">
+    <span>"Floors"</span>
+    for depth in town.fewest_floors..=town.most_floors {
+      <button
+        aria-label="{depth} floors"
+        aria-pressed={settings.depth == depth}
+        on.click={settings.set_depth(depth)}
+      >
+        {depth}
+      </button>
+    }
+  </div>
+}
+
+view PaceChoice() {
+  <div class="choice" role="group" aria-label="Time for each floor">
+    <span>"Glance"</span>
+    for pace in Pace.all {
+      <button aria-pressed={settings.pace == pace} on.click={settings.set_pace(pace)}>
+        "{pace.glance / 1000} s"
+      </button>
+    }
+  </div>
+}
