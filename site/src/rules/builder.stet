@@ -2,6 +2,7 @@
 //
 // A town with N floors has N + 1 sites, and each floor has a room on all of them but one. The site
 // that no floor misses is the true patch, and each of the others is one floor's false patch.
+import json { Json }
 import random { Rng }
 import ./floor { Block, Floor, Purpose, Room }
 import ./grid { Cell, Line }
@@ -14,6 +15,7 @@ pub type TownNumber = Int where 1 <= it <= last_number
 
 // The same address always gives the same town, so it can be sent to a friend.
 pub data Address { number: TownNumber, depth: Depth }
+pub Address is Json
 
 const fewest_rooms = 4
 const longest_wall = 4

@@ -1,0 +1,56 @@
+// Each pair is a town's depth and the levels that slipped in it.
+fn journal_of(digs: [(Depth, List<Int>)]) -> Journal {
+  var journal = Journal {}
+  for i, (depth, slipped_levels) in digs {
+    journal.record(Dig { address: Address { number: i + 1, depth }, slipped_levels })
+  }
+
+  journal
+}
+
+fn parts(depth: Depth) -> Text {
+  List.filled_by(depth, level => part_of(level, depth).name[..1]).join("")
+}
+
+test parts {
+  3 => "eml"
+  4 => "emml"
+  5 => "eemll"
+  6 => "eemmll"
+  7 => "eemmmll"
+}
+
+test "slips are counted by part, and by level" {
+  journal = journal_of([(3, [0, 2]), (7, [2, 4]), (7, []), (4, [2])])
+  expect journal.part_tally(:early) == Tally { slipped: 1, seen: 6 }
+  expect journal.part_tally(:middle) == Tally { slipped: 3, seen: 9 }
+  expect journal.part_tally(:late) == Tally { slipped: 1, seen: 6 }
+  expect journal.level_tally(2, 7) == Tally { slipped: 1, seen: 2 }
+  expect journal.clear_count(7) == 1 and journal.clear_count(3) == 0
+  expect journal.pattern() == :weakest(:middle)
+}
+
+test "the middle isn't blamed just for having more floors" {
+  expect journal_of([(4, [0, 1]), (4, [0, 2]), (4, [0, 1, 2])]).pattern() == :weakest(:early)
+}
+
+test "no part is blamed for a tie, or for a slip or two" {
+  expect journal_of([]).pattern() == :no_digs
+  expect journal_of([(5, [])]).pattern() == :no_slips
+  expect journal_of([(3, [2]), (3, [2])]).pattern() == :unclear
+  expect journal_of([(3, [2]), (3, [2]), (3, [2])]).pattern() == :weakest(:late)
+  expect journal_of([(3, [0, 2]), (3, [0, 2]), (3, [0, 2])]).pattern() == :unclear
+}
+
+test "a second dig in a town isn't counted, but its number at another depth is another town" {
+  var journal = journal_of([(3, [1])])
+  journal.record(Dig { address: Address { number: 1, depth: 3 }, slipped_levels: [] })
+  expect journal == journal_of([(3, [1])])
+  journal.record(Dig { address: Address { number: 1, depth: 4 }, slipped_levels: [] })
+  expect journal.digs.size == 2
+}
+
+test "a percentage is rounded to the nearest" {
+  expect Tally { slipped: 2, seen: 3 }.percent() == 67
+  expect Tally {}.percent() == 0
+}
