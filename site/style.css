@@ -4,12 +4,14 @@
 @import "./styles/stack.css";
 @import "./styles/hen.css";
 @import "./styles/cutaway.css";
+@import "./styles/notes.css";
 
 @palette { color: #f2b63c; gray: warm }
 
 :root {
   background: radial-gradient(120% 90% at 45% 30%, #3a281b, var(--soil)) fixed var(--soil);
   min-height: 100%;
+  scrollbar-gutter: stable;
   --font-size: 1rem;
   --font-heading: "Iowan Old Style", "Palatino Linotype", Palatino, Georgia, serif;
   --radius: 10px;

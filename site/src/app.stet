@@ -1,10 +1,12 @@
 // The page: a board, and beside it the words and buttons for the stage that the round is in.
+import widgets/dialog
 import ./game
 import ./views/board { Hatching }
 import ./views/chase { Chase }
 import ./views/cutaway { Cutaway }
 import ./views/drilling { Drilling }
 import ./views/marking { Marking }
+import ./views/notes { Notes }
 import ./views/scene { Scene }
 import ./views/welcome { Welcome }
 
@@ -25,5 +27,8 @@ view Page() {
         none => <Welcome/>
       }
     </main>
+    // The notes would distract from a round, and would give its ending away.
+    if game.stage is none or game.is_finished { <Notes/> }
+    <dialog.ConfirmDialog/>
   </div>
 }

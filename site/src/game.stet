@@ -1,8 +1,11 @@
 // The state of the game, and the moves that the player can make.
+import ./notebook
 import ./rules/builder { Address }
 import ./rules/grid { Cell }
 import ./rules/hen { Position }
+import ./rules/journal { Dig }
 import ./rules/round { Round, Stage }
+import ./rules/shaft { rock_levels }
 import ./rules/town { Depth }
 import ./settings
 
@@ -83,7 +86,8 @@ fn frame_time() -> Int {
 
 pub fn start_new(depth: Depth) {
   settings.set_depth(depth)
-  @visited = Address { number: 1 + Random.below(builder.last_number), depth }
+  drawn = Address { number: 1 + Random.below(builder.last_number), depth }
+  @visited = notebook.journal.next_undug(drawn) else drawn
   @round = Round(depth, settings.pace)
   @lifted = Set<Int>()
 }
@@ -99,7 +103,11 @@ pub fn mark(cell: Cell) {
 pub fn drill() {
   // The player can see that a landmark is solid, so a mark on one would say nothing of her memory.
   if @stage is some(:marking(some(cell))) and @town.landmark_at(cell) is not none { return }
-  if edit @round is some(current) { _ = current.drill() }
+  edit current = @round else return
+  drilled = current.drill() else return
+
+  // The dig is written down at once, so that a reload can't take back a bad one.
+  notebook.record(Dig { address: @address, slipped_levels: rock_levels(@town, drilled) })
 }
 
 pub fn set_stacked(level: Int, is_stacked: Bool) {

@@ -19,6 +19,18 @@ pub fn Journal.record(edit self, take dig: Dig) {
   if not @has_dug(dig.address) { @digs.push(dig) }
 }
 
+// The first town that she hasn't dug, counting on from this one and starting again after the last.
+pub fn Journal.next_undug(self, from: Address) -> Address? {
+  claim if result is some(address) { address.depth == from.depth and not @has_dug(address) }
+
+  for step in 0..builder.last_number {
+    address = Address { ..from, number: 1 + (from.number - 1 + step) % builder.last_number }
+    if not @has_dug(address) { return address }
+  }
+
+  none
+}
+
 pub type Part = early | middle | late
 
 pub fn part_of(level: Int, depth: Depth) -> Part {

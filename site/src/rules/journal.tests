@@ -54,3 +54,11 @@ test "a percentage is rounded to the nearest" {
   expect Tally { slipped: 2, seen: 3 }.percent() == 67
   expect Tally {}.percent() == 0
 }
+
+test "the next town is one that hasn't been dug" {
+  var journal = journal_of([(3, []), (3, []), (4, [])])
+  last = Address { number: 9999, depth: 3 }
+  expect journal.next_undug(last) == last
+  journal.record(Dig { address: last, slipped_levels: [] })
+  expect journal.next_undug(last) == Address { number: 3, depth: 3 }
+}

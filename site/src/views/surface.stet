@@ -31,6 +31,7 @@ pub view Surface(mark: Cell?) {
         for cell in cells key cell.index() {
           <path
             class="spot"
+            role="presentation"
             data-cell={cell.name()}
             d={shapes.area([cell])}
             on.click={game.mark(cell)}

@@ -1,0 +1,88 @@
+// The field notes, which show the floors that slip from the player's memory.
+import widgets/dialog
+import ../notebook
+import ../rules/journal { Part, Pattern }
+import ../rules/town { Depth }
+
+pub view Notes() {
+  live pattern = notebook.journal.pattern()
+
+  <section class="notes" aria-labelledby="notes-title">
+    <div class="summary">
+      <h2 id="notes-title">"Field notes"</h2>
+      <p class="pattern">{describe(@pattern)}</p>
+      if @pattern != :no_digs {
+        for part in Part.all {
+          <PartBar part={part} is_weakest={@pattern == :weakest(part)}/>
+        }
+        <p class="small-print">
+          "A floor has slipped if your shaft met rock on it. Only your first dig in a town counts. "
+          <button class="link" on.click={await erase()}>"Erase these notes"</button>
+        </p>
+      }
+    </div>
+    if @pattern != :no_digs {
+      <div class="cores">
+        for depth in town.fewest_floors..=town.most_floors { <Core depth={depth}/> }
+      </div>
+    }
+  </section>
+}
+
+table describe(pattern: Pattern) -> Str {
+  :no_digs          => "Dig a few shafts, and these notes will show whether early, middle or late floors slip from your memory."
+  :no_slips         => "No floor has slipped yet. Try a deeper town, or a shorter glance."
+  :unclear          => "There's no clear pattern yet. A few more digs in deeper towns may show one."
+  :weakest(:early)  => "Early floors slip most often. The newer plans may be crowding them out."
+  :weakest(:middle) => "Middle floors slip most often, as the middle of any list tends to."
+  :weakest(:late)   => "Late floors slip most often. Your head may be full by the time you reach them."
+}
+
+table part_label(part: Part) -> Str {
+  :early  => "Early"
+  :middle => "Middle"
+  :late   => "Late"
+}
+
+fn erase() {
+  if await dialog.confirm(
+    "Erase your field notes?",
+    detail: "All your digs will be forgotten.",
+    accept: "Erase",
+    is_destructive: true,
+  ) {
+    notebook.erase()
+  }
+}
+
+view PartBar(part: Part, is_weakest: Bool) {
+  live tally = notebook.journal.part_tally(part)
+
+  <div class="part part-{part.name}" class.weakest={is_weakest}>
+    <b>{part_label(part)}</b>
+    <span class="bar"><span style.width="{@tally.percent()}%"></span></span>
+    <span class="figure">"{@tally.slipped} of {@tally.seen} slipped"</span>
+  </div>
+}
+
+// This is like a core sample through all the towns of one depth, redder where more floors slipped.
+view Core(depth: Depth) {
+  live dug = notebook.journal.level_tally(0, depth).seen
+
+  <figure class="core core-{depth}" class.undug={@dug == 0}>
+    <figcaption>
+      <b>"{depth} floors"</b>
+      <span>
+        if @dug == 0 { "not dug" } else { "{notebook.journal.clear_count(depth)} of {@dug} clear" }
+      </span>
+    </figcaption>
+    <ol aria-label="How often each floor slipped">
+      for level in 0..depth {
+        tally = notebook.journal.level_tally(level, depth)
+        <li style.--slipped="{tally.percent()}%">
+          if @dug > 0 { "{tally.percent()}%" }
+        </li>
+      }
+    </ol>
+  </figure>
+}

@@ -1,0 +1,78 @@
+import test_tabs { BrowserTab, css, wait }
+import ../playing { attribute, dig, mark, open_game, open_only_on, read_plans }
+
+with test_tabs
+
+// Plays a new town from the first screen, and digs where just these levels are open.
+fn play(tab: BrowserTab, depth: Int, open_levels: [Int]) {
+  tab.click("{depth} floors")
+  tab.click("Follow the hen")
+  dig(tab, open_only_on(read_plans(tab), open_levels)[0])
+  tab.click("Change the floors or the glance")
+}
+
+fn figures(tab: BrowserTab) -> List<Text> { tab.texts(css(".part .figure")) }
+
+test "the notes add up the floors that slipped, name the weakest part, and outlast a reload" {
+  tab = open_game()
+  expect tab.has_text(css(".pattern"), "Dig a few shafts") and figures(tab).is_empty()
+  play(tab, 3, [0, 1, 2])
+  expect tab.has_text(css(".pattern"), "No floor has slipped yet.")
+  play(tab, 3, [0, 2])
+  play(tab, 3, [1, 2])
+  play(tab, 4, [0, 1, 3])
+  expect tab.has_text(css(".pattern"), "no clear pattern")
+  play(tab, 5, [0, 1, 3, 4])
+  tab.reload()
+
+  expect tab.has_text(css(".pattern"), "Middle floors slip most often")
+  expect figures(tab) == ["1 of 6 slipped", "3 of 6 slipped", "0 of 6 slipped"]
+  expect tab.texts(css(".weakest b")) == ["Middle"]
+  expect attribute(tab, ".part-early .bar span", "style").contains("17%")
+  expect tab.texts(css(".core figcaption span"))
+    == ["1 of 3 clear", "0 of 1 clear", "0 of 1 clear", "not dug", "not dug"]
+  expect tab.texts(css(".core-3 li")) == ["33%", "33%", "0%"]
+  expect tab.texts(css(".core-4 li")) == ["0%", "0%", "100%", "0%"]
+}
+
+test "the notes are hidden while drilling, and a reload then doesn't lose the dig" {
+  tab = open_game()
+  tab.click("Follow the hen")
+  mark(tab, open_only_on(read_plans(tab), [0, 1])[0])
+  tab.click("Start the drill")
+  wait(1s)
+  expect tab.count(css(".notes")) == 0
+  tab.reload()
+  expect figures(tab) == ["0 of 1 slipped", "0 of 1 slipped", "1 of 1 slipped"]
+}
+
+test "a town that's given up isn't counted" {
+  tab = open_game()
+  tab.click("Follow the hen")
+  mark(tab, read_plans(tab)[0][0])
+  tab.click("Give up")
+  expect tab.has_text(css(".pattern"), "Dig a few shafts")
+}
+
+test "two tabs that play at once both get their digs into the notes" {
+  (first, second) = (open_game(), open_game())
+  first.click("Follow the hen")
+  mark(first, open_only_on(read_plans(first), [1, 2])[0])
+  play(second, 4, [0, 1, 2])
+  first.click("Start the drill")
+  wait(5s)
+  expect figures(first) == ["1 of 2 slipped", "0 of 3 slipped", "1 of 2 slipped"]
+  expect figures(second) == figures(first)
+}
+
+test "the notes are only erased once the player agrees" {
+  tab = open_game()
+  play(tab, 3, [0, 1, 2])
+  tab.click("Erase these notes")
+  tab.press("escape")
+  expect figures(tab).size == 3
+  tab.click("Erase these notes")
+  tab.click("Erase")
+  tab.reload()
+  expect figures(tab).is_empty()
+}
