@@ -1,5 +1,7 @@
 // The page: a board, and beside it the words and buttons for the stage that the round is in.
+import site
 import widgets/dialog
+import widgets/toasts
 import ./game
 import ./views/board { Hatching }
 import ./views/chase { Chase }
@@ -9,6 +11,9 @@ import ./views/marking { Marking }
 import ./views/notes { Notes }
 import ./views/scene { Scene }
 import ./views/welcome { Welcome }
+
+// With this, the built site works in any folder.
+const config = site.Config { base: "./" }
 
 view Page() {
   <div class="page dark">
@@ -30,5 +35,6 @@ view Page() {
     // The notes would distract from a round, and would give its ending away.
     if game.stage is none or game.is_finished { <Notes/> }
     <dialog.ConfirmDialog/>
+    <toasts.ToastList/>
   </div>
 }

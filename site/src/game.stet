@@ -4,7 +4,7 @@ import ./rules/builder { Address }
 import ./rules/grid { Cell }
 import ./rules/hen { Position }
 import ./rules/journal { Dig }
-import ./rules/round { Round, Stage }
+import ./rules/round { Pace, Round, Stage }
 import ./rules/shaft { rock_levels }
 import ./rules/town { Depth }
 import ./settings
@@ -27,6 +27,7 @@ var is_motion_reduced = Window.matches_media("(prefers-reduced-motion: reduce)")
 pub live address = @visited else example
 pub live town = builder.build(@address)
 pub live stage: Stage? = @round?.stage
+pub live pace: Pace? = @round?.pace
 pub live is_finished = @stage is some(:finished(_))
 
 // How much of its time the stage has used, from 0 to 1.
@@ -84,12 +85,18 @@ fn frame_time() -> Int {
   (await Window.next_frame()).to_int() else panic("a frame has no time")
 }
 
-pub fn start_new(depth: Depth) {
-  settings.set_depth(depth)
-  drawn = Address { number: 1 + Random.below(builder.last_number), depth }
-  @visited = notebook.journal.next_undug(drawn) else drawn
-  @round = Round(depth, settings.pace)
+pub fn start(destination: Address, chosen_pace: Pace) {
+  @visited = destination
+  @round = Round(destination.depth, chosen_pace)
   @lifted = Set<Int>()
+  Window.scroll("html", 0, 0)
+}
+
+pub fn start_new(depth: Depth) {
+  number = builder.first_dealt + Random.below(builder.last_number - builder.first_dealt + 1)
+  drawn = Address { number, depth }
+  settings.set_depth(depth)
+  start(notebook.journal.next_undug(drawn) else drawn, @pace else settings.pace)
 }
 
 pub fn hurry() {

@@ -37,6 +37,8 @@ button[aria-disabled="true"] { opacity: 0.5 }
 .steps li { margin: 0 }
 .steps b, .steps ::marker { color: var(--lamplight); font-weight: 600 }
 
+.invited { padding: 0.6rem 0.8rem; border-radius: 8px; background: #4a3420 }
+
 .choice { display: flex; align-items: center; gap: 0.3rem }
 .choice > span { flex: 0 0 3.8rem; color: #c3b092 }
 .choice button { flex: 1; min-width: 0; min-height: 2.6rem; padding: 0; border: 1px solid #5a432f; background: #35251a }

@@ -9,6 +9,8 @@ import ./grid { Cell, Line }
 import ./streets
 import ./town { Depth, Landmark, LandmarkKind, Town }
 
+// Towns with lower numbers are never dealt, so the first screen can use one as its example.
+pub const first_dealt = 1000
 pub const last_number = 9999
 
 pub type TownNumber = Int where 1 <= it <= last_number

@@ -1,6 +1,6 @@
 // The player's record of her digs, and what it says about which floors she forgets.
 import json { Json }
-import ./builder { Address }
+import ./builder { Address, TownNumber }
 import ./town { Depth }
 
 // A floor has slipped if the shaft met rock on it.
@@ -23,9 +23,10 @@ pub fn Journal.record(edit self, take dig: Dig) {
 pub fn Journal.next_undug(self, from: Address) -> Address? {
   claim if result is some(address) { address.depth == from.depth and not @has_dug(address) }
 
-  for step in 0..builder.last_number {
-    address = Address { ..from, number: 1 + (from.number - 1 + step) % builder.last_number }
+  var address = from
+  for _ in builder.first_dealt..=builder.last_number {
     if not @has_dug(address) { return address }
+    address.number = TownNumber.of(address.number + 1) else builder.first_dealt
   }
 
   none

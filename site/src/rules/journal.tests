@@ -2,7 +2,7 @@
 fn journal_of(digs: [(Depth, List<Int>)]) -> Journal {
   var journal = Journal {}
   for i, (depth, slipped_levels) in digs {
-    journal.record(Dig { address: Address { number: i + 1, depth }, slipped_levels })
+    journal.record(Dig { address: Address { number: 1000 + i, depth }, slipped_levels })
   }
 
   journal
@@ -44,9 +44,9 @@ test "no part is blamed for a tie, or for a slip or two" {
 
 test "a second dig in a town isn't counted, but its number at another depth is another town" {
   var journal = journal_of([(3, [1])])
-  journal.record(Dig { address: Address { number: 1, depth: 3 }, slipped_levels: [] })
+  journal.record(Dig { address: Address { number: 1000, depth: 3 }, slipped_levels: [] })
   expect journal == journal_of([(3, [1])])
-  journal.record(Dig { address: Address { number: 1, depth: 4 }, slipped_levels: [] })
+  journal.record(Dig { address: Address { number: 1000, depth: 4 }, slipped_levels: [] })
   expect journal.digs.size == 2
 }
 
@@ -60,5 +60,5 @@ test "the next town is one that hasn't been dug" {
   last = Address { number: 9999, depth: 3 }
   expect journal.next_undug(last) == last
   journal.record(Dig { address: last, slipped_levels: [] })
-  expect journal.next_undug(last) == Address { number: 3, depth: 3 }
+  expect journal.next_undug(last) == Address { number: 1002, depth: 3 }
 }

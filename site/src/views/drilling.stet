@@ -5,6 +5,7 @@ import ../rules/grid { Cell }
 import ../rules/shaft
 import ../rules/town { Depth }
 import ../words
+import ./sharing { ShareButton }
 
 pub view Drilling(mark: Cell) {
   <div class="story" role="status">
@@ -101,4 +102,5 @@ view WhatNext(is_clear: Bool) {
     if @deeper is some(floors) { "Go deeper: {floors} floors" } else { "Try another town" }
   </button>
   <button class="ghost" on.click={game.leave()}>"Change the floors or the glance"</button>
+  <ShareButton/>
 }

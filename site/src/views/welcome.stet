@@ -3,6 +3,7 @@ import ../game
 import ../rules/round { Pace }
 import ../rules/town
 import ../settings
+import ./sharing
 
 pub view Welcome() {
   <div class="story">
@@ -15,11 +16,15 @@ pub view Welcome() {
     </ol>
   </div>
   <div class="controls">
-    <button class="primary" autofocus on.click={game.start_new(settings.depth)}>
-      "Follow the hen"
-    </button>
-    <DepthChoice/>
-    <PaceChoice/>
+    if sharing.received is some(sent) {
+      <sharing.Invited sent={sent}/>
+    } else {
+      <button class="primary" autofocus on.click={game.start_new(settings.depth)}>
+        "Follow the hen"
+      </button>
+      <DepthChoice/>
+      <PaceChoice/>
+    }
   </div>
 }
 

@@ -1,0 +1,48 @@
+// Sending a town to a friend, and being sent one.
+import browser
+import icons { Icon }
+import router
+import widgets/toasts
+import ../game
+import ../notebook
+import ../rules/invitation { Invitation }
+
+pub live received =
+  Invitation.parse(router.query("town"), router.query("floors"), router.query("pace"))
+
+pub view Invited(sent: Invitation) {
+  live address = sent.address
+
+  <p class="invited">
+    "You've been sent town {@address.number}, with {@address.depth} floors and a glance of {sent.pace.glance / 1000} seconds."
+    if notebook.journal.has_dug(@address) {
+      " You've dug there before, so it won't go in your notes."
+    }
+  </p>
+  <button class="primary" autofocus on.click={accept(sent)}>"Follow the hen"</button>
+  <button class="ghost" on.click={forget_link()}>"Choose my own town"</button>
+}
+
+fn accept(sent: Invitation) {
+  game.start(sent.address, sent.pace)
+  forget_link()
+}
+
+fn forget_link() { router.replace("?") }
+
+pub view ShareButton() {
+  <button class="ghost" on.click={await copy_link()}>
+    <Icon name={icons.link}/>
+    "Send this town to a friend"
+  </button>
+}
+
+fn copy_link() {
+  invitation = Invitation { address: game.address, pace: game.pace else return }
+  link = window.location.origin + window.location.pathname + invitation.query()
+  if await Clipboard.write(link) {
+    toasts.show("A link to town {invitation.address.number} is on your clipboard.", kind: :success)
+  } else {
+    toasts.show("Copy this link: {link}", duration: 30s)
+  }
+}

@@ -1,0 +1,70 @@
+import test_tabs { css, open_tab, wait }
+import ../playing { dig, heading, open_game, open_only_on, read_plans }
+import ../rules/builder
+
+with test_tabs
+
+test "a friend who opens the link sees the same plans at the same pace" {
+  tab = open_game()
+  tab.click("4 floors")
+  tab.click("3 s")
+  tab.click("Follow the hen")
+  plans = read_plans(tab)
+  dig(tab, plans[0][0])
+  tab.click("Send this town to a friend")
+  link = tab.copied() else panic("nothing was copied")
+  expect link.starts_with("http")
+
+  friend = open_tab("/?{link.cut('?').1 else ""}", browser: "friend")
+  friend.set_frame_rate(10)
+  expect friend.has_text(css(".invited"), "with 4 floors and a glance of 3 seconds.")
+  friend.click("Follow the hen")
+  expect read_plans(friend) == plans
+}
+
+test "the page draws the very town that the rules build" {
+  tab = open_game("/?town=4821&floors=7&pace=trot")
+  tab.click("Follow the hen")
+  town = builder.build(builder.Address { number: 4821, depth: 7 })
+  expect read_plans(tab) == town.floors.map(floor => floor.open_cells())
+}
+
+test "a town that's dug again doesn't change the notes" {
+  link = "/?town=4821&floors=3&pace=trot"
+  tab = open_game(link)
+  expect not tab.has_text(css(".invited"), "dug there before")
+  tab.click("Follow the hen")
+  dig(tab, open_only_on(read_plans(tab), [1, 2])[0])
+
+  again = open_game(link)
+  expect again.has_text(css(".invited"), "dug there before")
+  again.click("Follow the hen")
+  dig(again, open_only_on(read_plans(again), [0, 1, 2])[0])
+  expect heading(again) == "Fresh air!"
+  expect again.texts(css(".part .figure")) == ["1 of 1 slipped", "0 of 1 slipped", "0 of 1 slipped"]
+}
+
+test "an invitation goes once it's taken up or turned down" {
+  tab = open_game("/?town=4821&floors=5&pace=sprint")
+  if each(true, false) {
+    tab.click("Follow the hen")
+    tab.click("Give up")
+  } else {
+    tab.click("Choose my own town")
+  }
+
+  tab.click("Follow the hen")
+  wait(5s)
+  expect heading(tab) == "Floor 1 of 3"
+}
+
+test "a damaged link opens the usual first screen" {
+  query = each(
+    "town=0&floors=3&pace=trot",
+    "town=4821&floors=8&pace=trot",
+    "town=x&floors=3&pace=trot",
+    "town=4821",
+  )
+  tab = open_game("/?{query}")
+  expect tab.count(css(".invited")) == 0 and tab.is_visible("3 floors")
+}
