@@ -10,6 +10,7 @@ import ./views/drilling { Drilling }
 import ./views/marking { Marking }
 import ./views/notes { Notes }
 import ./views/scene { Scene }
+import ./views/sound
 import ./views/welcome { Welcome }
 
 // With this, the built site works in any folder.
@@ -17,7 +18,10 @@ const config = site.Config { base: "./" }
 
 view Page() {
   <div class="page dark">
-    <header><h1>"Dig Straight Down"</h1></header>
+    <header>
+      <h1>"Dig Straight Down"</h1>
+      <sound.Switch/>
+    </header>
     <Hatching/>
     <main>
       <Cutaway/>
