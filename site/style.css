@@ -9,13 +9,12 @@
 @palette { color: #f2b63c; gray: warm }
 
 :root {
-  background: radial-gradient(120% 90% at 45% 30%, #3a281b, var(--soil)) fixed var(--soil);
-  min-height: 100%;
+  background: var(--soil);
   scrollbar-gutter: stable;
   --font-size: 1rem;
   --font-heading: "Iowan Old Style", "Palatino Linotype", Palatino, Georgia, serif;
   --radius: 10px;
-  --soil: #21160f;
+  --soil: #2b1d14;
   --outline: #33231a;
   --paper: #f6ecd4;
   --lamplight: #ffd257;

@@ -1,10 +1,12 @@
 /* The page's frame, and the words and buttons beside the board. */
 body { background: none }
-h1, h2, h3 { font-family: var(--font-heading) }
+h1, h2 { font-family: var(--font-heading) }
 
 .page {
-  /* The board is square, so the window's height limits how wide the page can be. */
-  max-width: max(62rem, calc((100dvh - 7.5rem) * 1.42 + 27rem));
+  --header: 5rem;
+  --panel: clamp(15rem, 27vw, 21rem);
+  /* A plan has to be seen whole, so the window's height limits how wide the page can be. */
+  max-width: calc((100dvh - var(--header) - 1rem) * 17 / 12 + var(--panel) + 6rem);
   margin-inline: auto;
   padding: 0 1.5rem 1.5rem;
   overflow-x: clip;
@@ -12,19 +14,19 @@ h1, h2, h3 { font-family: var(--font-heading) }
   color: var(--paper);
 }
 
-.page > header { display: flex; align-items: center; gap: 0.25rem; min-height: 5rem }
-h1 { margin-inline-end: auto; font-size: 2rem; letter-spacing: 0 }
+.page > header { display: flex; align-items: center; gap: 0.25rem; min-height: var(--header) }
+h1 { margin: 0 auto 0 0; font-size: 2rem; letter-spacing: 0 }
 
 main {
   display: grid;
-  grid-template: "cutaway scene story" auto "cutaway scene controls" 1fr / 5fr 12fr 21rem;
+  grid-template: "cutaway scene story" auto "cutaway scene controls" 1fr / 5fr 12fr var(--panel);
   gap: 1.1rem 1.5rem;
   align-items: start;
 }
 
 .scene { grid-area: scene }
 .story { grid-area: story; display: grid; gap: 0.6rem }
-.story h2 { font-size: 1.7rem; line-height: 1.15; letter-spacing: 0 }
+.story h2 { margin: 0; font-size: 1.7rem; line-height: 1.15; letter-spacing: 0 }
 .story p { color: #dccbb0 }
 
 .controls { grid-area: controls; display: grid; gap: 0.75rem }
@@ -41,16 +43,24 @@ button[aria-disabled="true"] { opacity: 0.5 }
 
 .choice { display: flex; align-items: center; gap: 0.3rem }
 .choice > span { flex: 0 0 3.8rem; color: #c3b092 }
-.choice button { flex: 1; min-width: 0; min-height: 2.6rem; padding: 0; border: 1px solid #5a432f; background: #35251a }
+.choice button { flex: 1; min-width: 0; min-height: 2.6rem; padding: 0; border: 1px solid #5a432f; background: #3a291c }
 .choice button[aria-pressed="true"] { border-color: var(--paper); background: var(--paper); color: var(--outline); font-weight: 600 }
 
-@media (max-width: 62rem) {
-  .page { max-width: 38rem; padding-inline: 0.75rem }
-  .page > header { min-height: 3.5rem }
-  h1 { font-size: 1.4rem }
-
-  main { grid-template: "story story" "scene scene" "cutaway controls" / 1fr 2.3fr; gap: 0.75rem }
-  .story { gap: 0.3rem; align-content: start; min-height: 5rem; font-size: 0.9rem }
-  .story h2 { font-size: 1.35rem }
+/* These rules are for a phone, whichever way it's held. */
+@media (max-width: 48rem), (max-height: 32rem) {
+  .page { --header: 3.25rem }
+  h1 { font-size: 1.35rem }
+  .story, .log, .controls button.ghost { font-size: 0.9rem }
+  .story { gap: 0.3rem }
+  .story h2 { font-size: 1.3rem }
   .steps { gap: 0.15rem }
+}
+
+@media (orientation: portrait) and (max-width: 62rem) {
+  .page { max-width: 38rem; padding-inline: 0.75rem }
+  main { grid-template: "story story" "scene scene" "cutaway controls" / 1fr 2.3fr; gap: 0.75rem }
+  main:has(.example) { grid-template-areas: "story story" "cutaway controls" "scene scene" }
+
+  /* There's room for three lines, so that the board stays put from one stage to the next. */
+  .story { align-content: start; min-height: 6.1rem }
 }

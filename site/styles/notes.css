@@ -22,6 +22,7 @@
 .part .figure { font-size: 0.9rem; text-align: end; font-variant-numeric: tabular-nums }
 
 .cores { display: grid; grid-template-columns: repeat(5, 1fr); gap: 0.5rem; text-align: center }
+.cores > p { grid-column: 1 / -1 }
 .core figcaption { display: grid; margin: 0 0 0.4rem; color: inherit; font-size: 0.8rem }
 .core ol { display: grid; gap: 2px; margin: 0; padding: 0; border-top: 5px solid #5f9440; list-style: none }
 .core li {

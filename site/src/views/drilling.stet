@@ -19,12 +19,18 @@ pub view Drilling(mark: Cell) {
     }
   </div>
   <div class="controls">
+    if game.is_finished {
+      <NextTown is_clear={shaft.outcome(game.town, mark) == :clear}/>
+    } else {
+      <button class="primary" disabled>"Drilling…"</button>
+    }
     <ol class="log" aria-label="What the drill met">
       for level in 0..game.town.depth() { <LogRow level={level} mark={mark}/> }
     </ol>
     if game.is_finished {
       <StackHint/>
-      <WhatNext is_clear={shaft.outcome(game.town, mark) == :clear}/>
+      <button class="ghost" on.click={game.leave()}>"Change the floors or the glance"</button>
+      <ShareButton/>
     }
   </div>
 }
@@ -44,13 +50,14 @@ view Verdict(mark: Cell) {
     :close(level) => {
       <h2 class="bad">"So close"</h2>
       <p>
-        "You clipped a wall on floor {level + 1}, and the rest were open. The true patch is lit in gold."
+        "Only floor {level + 1} was solid there, and the rest were open. The true patch is lit in gold."
       </p>
     }
     :lost => {
+      levels = shaft.rock_levels(game.town, mark)
       <h2 class="bad">"Solid rock"</h2>
       <p>
-        "The shaft missed the rooms on floors {words.floor_numbers(shaft.rock_levels(game.town, mark))}. The true patch is lit in gold."
+        "The shaft met rock on floors {words.floor_numbers(levels)}. The true patch is lit in gold."
       </p>
     }
   }
@@ -94,13 +101,11 @@ view StackHint() {
   </p>
 }
 
-view WhatNext(is_clear: Bool) {
+view NextTown(is_clear: Bool) {
   live depth = game.town.depth()
   live deeper = if is_clear { Depth.of(@depth + 1) } else { none }
 
   <button class="primary" autofocus on.click={game.start_new(@deeper else @depth)}>
     if @deeper is some(floors) { "Go deeper: {floors} floors" } else { "Try another town" }
   </button>
-  <button class="ghost" on.click={game.leave()}>"Change the floors or the glance"</button>
-  <ShareButton/>
 }

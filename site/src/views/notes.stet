@@ -23,6 +23,7 @@ pub view Notes() {
     </div>
     if @pattern != :no_digs {
       <div class="cores">
+        <p class="small-print">"How often each floor slipped, from the top one down"</p>
         for depth in town.fewest_floors..=town.most_floors { <Core depth={depth}/> }
       </div>
     }
@@ -33,8 +34,8 @@ table describe(pattern: Pattern) -> Str {
   :no_digs          => "Dig a few shafts, and these notes will show whether early, middle or late floors slip from your memory."
   :no_slips         => "No floor has slipped yet. Try a deeper town, or a shorter glance."
   :unclear          => "There's no clear pattern yet. A few more digs in deeper towns may show one."
-  :weakest(:early)  => "Early floors slip most often. The newer plans may be crowding them out."
-  :weakest(:middle) => "Middle floors slip most often, as the middle of any list tends to."
+  :weakest(:early)  => "Early floors slip most often. The newer plans may be wiping them away."
+  :weakest(:middle) => "Middle floors slip most often. The first and last plans may be crowding them out."
   :weakest(:late)   => "Late floors slip most often. Your head may be full by the time you reach them."
 }
 

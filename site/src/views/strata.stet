@@ -26,7 +26,7 @@ pub view Countryside(landmarks: [Landmark]) {
 }
 
 pub view Bedrock(depth: Depth) {
-  <rect width={width} height={section.height} fill="#2a1d15"/>
+  <rect width={width} height={section.height} fill="#1d130d"/>
   <g class="fossils" transform="translate(0 {section.pavement(depth - 1, depth)})">
     <Icon name={icons.bone} x="40" y="52" width="22" height="22"/>
     <Icon name={icons.shell} x="180" y="40" width="26" height="26"/>

@@ -1,0 +1,50 @@
+import test_tabs { BoundingBox, BrowserTab, css, wait }
+import ./playing { mark, open_game, read_plans }
+
+with test_tabs
+
+fn board_box(tab: BrowserTab) -> BoundingBox { tab.bounding_box(css(".board")) }
+
+test "the whole board is in sight, and stays put from the first plan to the stack" {
+  set_time_limit(3m)
+  (width, height) = each((1280, 720), (390, 664), (844, 390), (820, 1100))
+  tab = open_game()
+  tab.resize(width, height)
+  tab.click("Follow the hen")
+  wait(1300ms)
+  first = board_box(tab)
+  expect first.y >= 0.0 and first.y + first.height <= F64(height) and first.width > 300.0
+
+  mark(tab, read_plans(tab)[0][0])
+  expect board_box(tab) == first
+  tab.click("Start the drill")
+  wait(5s)
+  expect board_box(tab) == first
+  expect not tab.overflows_horizontally(css("html"))
+}
+
+test "a round can be played with the keyboard alone" {
+  tab = open_game("/?town=706&floors=3&pace=trot")
+  tab.press("enter")
+  for _ in 0..3 {
+    wait(1300ms)
+    tab.press("space")
+  }
+
+  // This is the first screen's example, whose true patch runs from F5 to G7.
+  for key in ["left", "left", "up", "enter"] { tab.press(key) }
+  wait(5s)
+  expect tab.is_visible("Fresh air!")
+  tab.press("enter")
+  expect tab.is_visible("Floor 1 of 4")
+}
+
+test "random clicks, keys and reloads don't break the page" {
+  set_time_limit(3m)
+  tab = open_game()
+  for pause in [2s, 90s, 2s, 10s, 90s] {
+    tab.run_random_steps(12)
+    wait(pause)
+    expect tab.count(css(".story h2")) == 1
+  }
+}
