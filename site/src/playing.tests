@@ -24,6 +24,17 @@ pub fn filled_cells(tab: BrowserTab, selector: Str) -> List<Cell> {
   cells
 }
 
+// Whether a path goes around exactly these cells.
+pub fn is_outline_of(tab: BrowserTab, selector: Str, cells: [Cell]) -> Bool {
+  edges = attribute(tab, selector, "d").split('M').list()
+  grid.all_cells().all(cell => {
+    // A cell is inside if a line from it to the left side of the board crosses the path an odd
+    // number of times.
+    crossings = List.filled_by(cell.column + 1, column => "{40 * column} {40 * cell.row}v40")
+    (crossings.count(edge => edges.has(edge)) % 2 == 1) == cells.has(cell)
+  })
+}
+
 pub fn number(text: Str) -> Int { text.to_int() else panic("{text} isn't a number") }
 
 pub fn heading(tab: BrowserTab) -> Text { tab.texts(css(".story h2")).join("|") }

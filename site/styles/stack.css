@@ -30,7 +30,7 @@
 .true-patch .fill { fill: var(--lamplight) }
 .true-patch .edge { stroke: #fff; stroke-width: 4; stroke-linecap: round }
 .false-patches .fill { fill: #ff6a4d; fill-opacity: 0.5 }
-.false-patches .edge { stroke: #a31f0e; stroke-width: 4; stroke-dasharray: 6 8 12 8 6 0 }
+.false-patches .edge, .mistake { stroke: #a31f0e; stroke-width: 4; stroke-dasharray: 6 8 12 8 6 0 }
 
 .log { display: grid; gap: 0.25rem; margin: 0; padding: 0; list-style: none }
 .log label {

@@ -1,6 +1,6 @@
 import test_tabs { BrowserTab, css, wait }
 import ../playing {
-  cell_under, dig, filled_cells, heading, mark, open_game, open_only_on, read_plans,
+  cell_under, dig, filled_cells, heading, is_outline_of, mark, open_game, open_only_on, read_plans,
 }
 import ../rules/grid { Cell }
 import ../rules/patch { patches }
@@ -40,6 +40,7 @@ test "each tracing shades just the rock of the plan that was shown" {
   (tab, plans) = after_the_chase()
   dig(tab, plans[0][0])
   for level, plan in plans {
+    expect is_outline_of(tab, ".tracing.level-{level} .pencil", plan)
     expect filled_cells(tab, ".tracing.level-{level} .shading")
       == grid.all_cells().filter(cell => not plan.has(cell))
   }
@@ -48,6 +49,7 @@ test "each tracing shades just the rock of the plan that was shown" {
 test "a clear shaft leads on to a deeper town" {
   (tab, plans) = after_the_chase()
   dig(tab, open_only_on(plans, [0, 1, 2])[0])
+  expect tab.count(css(".mistake")) == 0
   expect tab.count(css(".finding.good")) == 3 and tab.is_focused("Go deeper: 4 floors")
   tab.click("Go deeper: 4 floors")
   expect heading(tab) == "Floor 1 of 4" and tab.count(css(".tracing")) == 0
@@ -56,7 +58,10 @@ test "a clear shaft leads on to a deeper town" {
 test "whichever floor is forgotten, there's a false patch, and digging there names that floor" {
   forgotten = each(0, 1, 2)
   (tab, plans) = after_the_chase()
-  dig(tab, false_patches_without(plans, forgotten)[0][0])
+  false_patch = false_patches_without(plans, forgotten)[0]
+  dig(tab, false_patch[0])
+  expect is_outline_of(tab, ".mistake", false_patch)
+  expect is_outline_of(tab, ".true-patch .edge", open_only_on(plans, [0, 1, 2]))
   expect heading(tab) == "Floor {forgotten + 1} slipped"
   expect tab.texts(css(".finding")).map(text => text == "solid rock")
     == [0, 1, 2].map(level => level == forgotten)

@@ -21,6 +21,7 @@ pub view Stack(levels: [Int], mark: Cell?, shows_answer: Bool) {
     for level in levels { <Sheet floor={game.town.floors[level]} level={level}/> }
     if shows_answer {
       <Answer levels={levels}/>
+      if mark is some(cell) { <Mistake mark={cell}/> }
     } else {
       <path class="lit" key={levels.size} d={shapes.area(@lit)}/>
     }
@@ -41,6 +42,14 @@ view Answer(levels: [Int]) {
     <path class="fill" d={shapes.area(game.town.true_patch)}/>
     <path class="edge" d={shapes.outline(game.town.true_patch)}/>
   </g>
+}
+
+// If the shaft went down a false patch, that one is outlined even with every sheet on the stack.
+view Mistake(mark: Cell) {
+  live patch =
+    game.town.false_patches.flat_map(found => found).first_where(cells => cells.has(mark))
+
+  if @patch is some(cells) { <path class="mistake" d={shapes.outline(cells)}/> }
 }
 
 view Sheet(floor: Floor, level: Int) {
