@@ -1,4 +1,5 @@
 // The page: a board, and beside it the words and buttons for the stage that the round is in.
+import icons { Icon }
 import site
 import widgets/dialog
 import widgets/toasts
@@ -17,9 +18,17 @@ import ./views/welcome { Welcome }
 const config = site.Config { base: "./" }
 
 view Page() {
+  // The notes would distract from a round, and would give its ending away.
+  live shows_notes = game.stage is none or game.is_finished
+
   <div class="page dark">
     <header>
       <h1>"Dig Straight Down"</h1>
+      if @shows_notes {
+        <a class="button ghost wide-only" href="#notes">
+          <Icon name={icons.notebook_pen}/>"Field notes"
+        </a>
+      }
       <sound.Switch/>
     </header>
     <Hatching/>
@@ -36,8 +45,7 @@ view Page() {
         none => <Welcome/>
       }
     </main>
-    // The notes would distract from a round, and would give its ending away.
-    if game.stage is none or game.is_finished { <Notes/> }
+    if @shows_notes { <Notes/> }
     <dialog.ConfirmDialog/>
     <toasts.ToastList/>
   </div>

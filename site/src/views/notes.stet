@@ -7,7 +7,7 @@ import ../rules/town { Depth }
 pub view Notes() {
   live pattern = notebook.journal.pattern()
 
-  <section class="notes" aria-labelledby="notes-title">
+  <section id="notes" class="notes" aria-labelledby="notes-title">
     <div class="summary">
       <h2 id="notes-title">"Field notes"</h2>
       <p class="pattern">{describe(@pattern)}</p>
@@ -17,7 +17,7 @@ pub view Notes() {
         }
         <p class="small-print">
           "A floor has slipped if your shaft met rock on it. Only your first dig in a town counts. "
-          <button class="link" on.click={await erase()}>"Erase these notes"</button>
+          <button class="link" on.click={erase()}>"Erase these notes"</button>
         </p>
       }
     </div>
@@ -45,7 +45,9 @@ table part_label(part: Part) -> Str {
   :late   => "Late"
 }
 
-fn erase() {
+action erase() {
+  skip if running
+
   if await dialog.confirm(
     "Erase your field notes?",
     detail: "All your digs will be forgotten.",

@@ -1,4 +1,4 @@
-import test_tabs { BrowserTab, css, wait }
+import test_tabs { BrowserTab, css, role, wait }
 import ../playing { attribute, dig, mark, open_game, open_only_on, read_plans }
 
 with test_tabs
@@ -75,4 +75,16 @@ test "the notes are only erased once the player agrees" {
   tab.click("Erase")
   tab.reload()
   expect figures(tab).is_empty()
+}
+
+test "the link in the header brings the notes into sight, and leaves the stack as it was" {
+  tab = open_game()
+  tab.resize(1280, 640)
+  tab.click("Follow the hen")
+  dig(tab, read_plans(tab)[0][0])
+  expect tab.bounding_box(css(".part-late")).y > 640.0
+  tab.click(role(:link, "Field notes"))
+  wait(1s)
+  expect tab.bounding_box(css(".part-late")).y < 600.0
+  expect tab.count(css(".tracing")) == 3 and tab.count(css(".example")) == 0
 }
