@@ -1,5 +1,7 @@
 import test_tabs { css, wait }
-import ../playing { attribute, cell_under, filled_cells, heading, open_game, read_plans }
+import ../playing {
+  attribute, cell_under, filled_cells, heading, is_outline_of, open_game, read_plans,
+}
 import ../rules/patch { patches }
 
 with test_tabs
@@ -93,4 +95,25 @@ test "the hen runs through open space, and drops through the hole to the next fl
 
   wait(600ms)
   expect heading(tab) == "Floor 2 of 3" and cell_under(tab, ".runaway") == hole
+}
+
+test "a plan's walls, signs, rulers and description agree with its rooms" {
+  tab = open_game("/?town=706&floors=3&pace=trot")
+  tab.click("Follow the hen")
+  wait(1300ms)
+  expect is_outline_of(tab, ".plan .walls", filled_cells(tab, ".plan .open"))
+  expect tab.count(css(".plan .sign")) == 4
+  expect attribute(tab, ".board", "aria-label")
+    == "theater J3 to L4, chapel A4 to C7, bakery F5 to H8, granary J9 to L12"
+  expect tab.texts(css(`.ruler[x="100"]`)) == ["C"] and tab.texts(css(`.ruler[y="100"]`)) == ["3"]
+}
+
+test "the hen stays where she lands for someone who has asked for less motion" {
+  tab = open_game()
+  tab.set_reduced_motion(true)
+  tab.reload()
+  tab.click("Follow the hen")
+  landing = cell_under(tab, ".runaway")
+  wait(5s)
+  expect cell_under(tab, ".runaway") == landing
 }

@@ -53,3 +53,17 @@ test "the hen flies up a clear shaft" {
   dig(tab, open_only_on(read_plans(tab), [0, 1, 2])[0])
   expect tab.count(css(".grumble")) == 0 and tab.count(css(".escaping")) == 1
 }
+
+test "the drill is on the floor whose plan is being stacked" {
+  tab = open_game()
+  tab.click("Follow the hen")
+  mark(tab, read_plans(tab)[0][0])
+  tab.click("Start the drill")
+  wait(600ms)
+  for level in 0..3 {
+    // In a town of three floors, each is 120 deep.
+    expect number(attribute(tab, ".bore", "height")) / 120 == level
+    expect tab.count(css(".tracing")) == level + 1
+    wait(1200ms)
+  }
+}

@@ -4,6 +4,7 @@ import ../playing {
 }
 import ../rules/grid { Cell }
 import ../rules/patch { patches }
+import ../rules/sketch { at }
 
 with test_tabs
 
@@ -106,4 +107,23 @@ test "sheets can't be lifted while drilling, and lifted ones are back for the ne
   expect tab.is_disabled("Stack floor 1") and tab.count(css(".true-patch")) == 0
   wait(5s)
   expect tab.count(css(".tracing")) == 3
+}
+
+test "a shaft just beside the true patch is close, and the log says what it met" {
+  tab = open_game("/?town=706&floors=3&pace=trot")
+  tab.click("Follow the hen")
+  _ = read_plans(tab)
+  dig(tab, at("G8"))
+  expect heading(tab) == "So close" and tab.has_text(css(".story"), "Only floor 3 was solid")
+  expect tab.texts(css(".finding")) == ["the bakery", "a street", "solid rock"]
+}
+
+test "the next town keeps the pace, and is no deeper than seven floors" {
+  depth = each(6, 7)
+  tab = open_game("/?town=4821&floors={depth}&pace=sprint")
+  tab.click("Follow the hen")
+  dig(tab, open_only_on(read_plans(tab), List.filled_by(depth, level => level))[0])
+  tab.click(if depth == 6 { "Go deeper: 7 floors" } else { "Try another town" })
+  wait(4500ms)
+  expect heading(tab) == "Floor 2 of 7"
 }

@@ -1,5 +1,8 @@
+import json
 import test_tabs { BrowserTab, css, role, wait }
 import ../playing { attribute, dig, mark, open_game, open_only_on, read_plans }
+import ../rules/builder { Address }
+import ../rules/journal { Dig, Journal }
 
 with test_tabs
 
@@ -87,4 +90,21 @@ test "the link in the header brings the notes into sight, and leaves the stack a
   wait(1s)
   expect tab.bounding_box(css(".part-late")).y < 600.0
   expect tab.count(css(".tracing")) == 3 and tab.count(css(".example")) == 0
+}
+
+test "a player who has dug all the towns but one is dealt that one" {
+  set_time_limit(2m)
+  left = Address { number: 5000, depth: 3 }
+  digs = List.filled_by(9000, i => Dig {
+    address: Address { number: 1000 + i, depth: 3 },
+    slipped_levels: [],
+  })
+
+  tab = open_game()
+  tab.store(:local, "journal", json.encode(Journal {
+    digs: digs.filter(dug => dug.address != left),
+  }))
+
+  tab.click("Follow the hen")
+  expect read_plans(tab) == builder.build(left).floors.map(floor => floor.open_cells())
 }
