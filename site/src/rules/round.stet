@@ -73,7 +73,9 @@ pub fn Round.time_allowed(self) -> Int? {
 // Time that's left over isn't carried into the next stage, so a stall can't skip a floor.
 pub fn Round.pass_time(edit self, milliseconds: Size) {
   spec start = place(old @stage, old @depth)
+  // The round never goes back, and never skips a stage.
   claim @stage == old @stage or place(@stage, @depth) == start + 1
+  // A glance ends when its time is up, and not before.
   claim if old @stage is :looking(_) {
     (@stage != old @stage) == (old @elapsed + milliseconds >= @pace.glance)
   }
@@ -82,6 +84,7 @@ pub fn Round.pass_time(edit self, milliseconds: Size) {
     @elapsed == old @elapsed + milliseconds
   }
 
+  claim @depth == old @depth and @pace == old @pace
   claim @stage.drilled() == (old @stage).drilled()
 
   allowed = @time_allowed() else return
@@ -90,6 +93,7 @@ pub fn Round.pass_time(edit self, milliseconds: Size) {
 
 // The player may leave a floor early. A second press lands in the fall, and so does nothing.
 pub fn Round.hurry(edit self) {
+  claim @depth == old @depth and @pace == old @pace
   claim if old @stage is :looking(_) {
     place(@stage, @depth) == place(old @stage, @depth) + 1
   } else {
