@@ -28,7 +28,7 @@
 .cable { stroke: #b9b6ad; stroke-width: 1.5 }
 .bit { fill: #dfe3e6; stroke: var(--outline); stroke-width: 1.2; animation: judder 0.07s alternate infinite }
 .airy .bore { fill: #9fd8f5 }
-.airy .cable { stroke: #fff; stroke-width: 2; stroke-dasharray: 7 13; animation: breeze 0.6s linear infinite }
+.airy .cable { stroke: #fff; stroke-width: 2; stroke-dasharray: 7 13; animation: breeze 0.6s linear 15 }
 
 .escaping { animation: escape 1.5s cubic-bezier(0.4, 0, 0.3, 1.25) }
 .escaping .wing { animation: flap 0.12s alternate 12 }

@@ -73,8 +73,10 @@ pub fn Round.time_allowed(self) -> Int? {
 // Time that's left over isn't carried into the next stage, so a stall can't skip a floor.
 pub fn Round.pass_time(edit self, milliseconds: Size) {
   spec start = place(old @stage, old @depth)
+
   // The round never goes back, and never skips a stage.
   claim @stage == old @stage or place(@stage, @depth) == start + 1
+
   // A glance ends when its time is up, and not before.
   claim if old @stage is :looking(_) {
     (@stage != old @stage) == (old @elapsed + milliseconds >= @pace.glance)
