@@ -1,11 +1,19 @@
 // Helpers that play the page as a person would, by reading what it draws.
 import test_tabs { BrowserTab, css, open_tab, wait }
+import ./rules/builder { Address }
 import ./rules/grid { Cell }
 
 // A low frame rate keeps long games quick to test.
 pub fn open_game(address: Str = "/") -> BrowserTab {
   tab = open_tab(address)
   tab.set_frame_rate(10)
+  tab
+}
+
+// Follows a link to this town, and starts down it.
+pub fn enter_town(address: Address) -> BrowserTab {
+  tab = open_game("/?town={address.number}&floors={address.depth}&pace=trot")
+  tab.click("Follow the hen")
   tab
 }
 

@@ -1,7 +1,7 @@
 // The frame in which the surface, each plan and the stack are all drawn. It draws the grid and the
-// landmarks itself, so they can't differ from one plan to the next.
+// town's landmarks itself, so no caller can give one plan different ones.
+import ../game
 import ../rules/grid
-import ../rules/town { Landmark }
 import ./landmarks { Picture }
 import ./shapes { board_size }
 
@@ -9,7 +9,7 @@ const margin = 28
 const frame_size = board_size + 2 * margin
 
 // `children` are drawn under the landmarks, and `above` is drawn over them.
-pub view Board(landmarks: [Landmark], children: view(), above: view(), ...svg) {
+pub view Board(children: view(), above: view(), ...svg) {
   <svg class="board" viewBox="-{margin} -{margin} {frame_size} {frame_size}" ...>
     <rect class="paper" x={-margin} y={-margin} width={frame_size} height={frame_size} rx="12"/>
     children()
@@ -19,7 +19,7 @@ pub view Board(landmarks: [Landmark], children: view(), above: view(), ...svg) {
       <text class="ruler" x={shapes.middle(line)} y="-13">{grid.column_name(line)}</text>
       <text class="ruler" x="-14" y={shapes.middle(line)}>{line + 1}</text>
     }
-    for landmark in landmarks key landmark.kind {
+    for landmark in game.town.landmarks key landmark.kind {
       <g
         class="landmark landmark-{landmark.kind.name}"
         transform={shapes.centered_on(landmark.cell)}

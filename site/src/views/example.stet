@@ -10,12 +10,7 @@ pub view Example() {
   <div class="example">
     for level, floor in game.town.floors key level {
       <figure>
-        <Board
-          class="level-{level}"
-          landmarks={game.town.landmarks}
-          role="img"
-          aria-label={words.describe_plan(floor)}
-        >
+        <Board class="level-{level}" role="img" aria-label={words.describe_plan(floor)}>
           <Plan floor={floor}/>
           view above() {
             if game.shaft is some(cell) { <Mark cell={cell}/> }

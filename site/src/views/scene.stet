@@ -30,7 +30,7 @@ view Glance(level: Int, is_lit: Bool) {
   live floor = game.town.floors[level]
   live label = if is_lit { words.describe_plan(@floor) } else { "It's too dark to see." }
 
-  <Board class="level-{level}" landmarks={game.town.landmarks} role="img" aria-label={@label}>
+  <Board class="level-{level}" role="img" aria-label={@label}>
     if is_lit {
       <Plan floor={@floor}/>
       if level + 1 < game.town.depth() and game.hen_runs[level].last() is some(hole) {

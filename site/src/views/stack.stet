@@ -11,12 +11,7 @@ pub view Stack(levels: [Int], mark: Cell?, shows_answer: Bool) {
   live lit = game.town.open_on(levels)
   live label = "The stack of tracings, with {levels.size.with_noun("sheet", "sheets")} on it."
 
-  <Board
-    class="stack-of-{game.town.depth()}"
-    landmarks={game.town.landmarks}
-    role="img"
-    aria-label={@label}
-  >
+  <Board class="stack-of-{game.town.depth()}" role="img" aria-label={@label}>
     <rect class="light-table" width={board_size} height={board_size}/>
     for level in levels { <Sheet floor={game.town.floors[level]} level={level}/> }
     if shows_answer {

@@ -24,7 +24,7 @@ pub view Surface(mark: Cell?) {
     on.keydown.down.prevent={move_mark(0, 1)}
     on.keydown.enter.prevent={game.drill()}
   >
-    <Board landmarks={game.town.landmarks}>
+    <Board>
       <Meadow/>
       if mark is some(cell) { <Sightlines cell={cell}/> }
       view above() {
