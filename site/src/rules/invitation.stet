@@ -18,3 +18,8 @@ pub fn Invitation.parse(number: Str?, floors: Str?, pace: Str?) -> Invitation? {
 
   Invitation { address, pace: try Pace.from_name(try pace) }
 }
+
+// A link's three parts are read back as the town and the pace that they were written from.
+pub proof fn parts_read_back(sent: Invitation) {
+  claim Invitation.parse("{sent.address.number}", "{sent.address.depth}", sent.pace.name) == sent
+}

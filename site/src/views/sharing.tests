@@ -1,6 +1,7 @@
 import test_tabs { css, open_tab, wait }
-import ../playing { dig, heading, open_game, open_only_on, read_plans }
-import ../rules/builder
+import ../playing { dig, enter_town, heading, open_game, open_only_on, read_plans }
+import ../rules/builder { Address }
+import ../rules/sketch { names }
 
 with test_tabs
 
@@ -23,10 +24,26 @@ test "a friend who opens the link sees the same plans at the same pace" {
 }
 
 test "the page draws the very town that the rules build" {
-  tab = open_game("/?town=4821&floors=7&pace=trot")
+  address = Address { number: each(1, 4821, 9999), depth: each(3, 4, 5, 6, 7) }
+  expect read_plans(enter_town(address))
+    == builder.build(address).floors.map(floor => floor.open_cells())
+}
+
+// These are written out, since a link that has been sent can't follow a change to the code.
+test "an old link still has the same pace and the same answer" {
+  (link, seconds, answer) = each(
+    ("/?town=4821&floors=3&pace=stroll", 10, "I2 J2 I3 J3"),
+    ("/?town=4821&floors=4&pace=trot", 6, "F1 G1 F2 G2"),
+    ("/?town=4821&floors=5&pace=sprint", 3, "H4 I4 H5 I5"),
+    ("/?town=4821&floors=6&pace=trot", 6, "A6 B6 C6 A7 B7 C7"),
+    ("/?town=4821&floors=7&pace=trot", 6, "K1 L1 K2 L2"),
+  )
+
+  tab = open_game(link)
+  expect tab.has_text(css(".invited"), "a glance of {seconds} seconds.")
   tab.click("Follow the hen")
-  town = builder.build(builder.Address { number: 4821, depth: 7 })
-  expect read_plans(tab) == town.floors.map(floor => floor.open_cells())
+  plans = read_plans(tab)
+  expect names(open_only_on(plans, List.filled_by(plans.size, level => level))) == answer
 }
 
 test "a town that's dug again doesn't change the notes" {
