@@ -2,6 +2,9 @@
 //
 // A town with N floors has N + 1 sites, and each floor has a room on all of them but one. The site
 // that no floor misses is the true patch, and each of the others is one floor's false patch.
+//
+// A link has to outlast a new release of Stet. So this file and streets.stet draw only by `below`,
+// `float`, `sample` and `shuffle`, whose results Stet promises to keep.
 import json { Json }
 import random { Rng }
 import ./floor { Block, Floor, Purpose, Room }
@@ -55,7 +58,7 @@ fn attempt(edit rng: Rng, depth: Depth) -> Town? {
 fn place_landmarks(edit rng: Rng) -> List<Landmark> {
   var kinds: List<LandmarkKind> = LandmarkKind.all
   rng.shuffle(edit kinds)
-  rows = if rng.chance(0.5) { [3, 9, 1, 7] } else { [7, 1, 9, 3] }
+  rows = if rng.float() < 0.5 { [3, 9, 1, 7] } else { [7, 1, 9, 3] }
   columns = [1, 4, 7, 10]
   List.filled_by(kinds.size, i => Landmark {
     kind: kinds[i],

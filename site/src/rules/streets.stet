@@ -15,7 +15,7 @@ pub fn join_rooms(edit rng: Rng, rooms: [Room], kept_solid: [Cell], others: [Flo
     var proposals = List<Proposal>()
     for _ in 0..tries_for_each_room {
       to = rng.below(waiting.size)
-      from = try rng.choice(floor.rooms)
+      from = floor.rooms[rng.below(floor.rooms.size)]
       cells = street_between(edit rng, from.block, waiting[to].block)
         .filter(cell => not rooms.any(room => room.block.has(cell)))
       if not cells.any(cell => kept_solid.has(cell)) {
@@ -36,7 +36,7 @@ pub fn join_rooms(edit rng: Rng, rooms: [Room], kept_solid: [Cell], others: [Flo
 // A street has at most one bend, which makes it easy to picture.
 fn street_between(edit rng: Rng, a: Block, b: Block) -> List<Cell> {
   (from, to) = (any_cell(edit rng, a), any_cell(edit rng, b))
-  bend = if rng.chance(0.5) {
+  bend = if rng.float() < 0.5 {
     Cell { column: to.column, row: from.row }
   } else {
     Cell { column: from.column, row: to.row }
