@@ -76,6 +76,20 @@ pub fn Town.of(take floors: List<Floor>, take landmarks: List<Landmark>) -> Town
   Town { floors, landmarks, true_patch, false_patches }
 }
 
+// Someone who knows just two floors is left with a wrong cell that looks as good as a right one.
+pub proof fn two_floors_settle_nothing(town: Town, one: Int, other: Int) {
+  require 0 <= one < town.floors.size and 0 <= other < town.floors.size
+  claim any cell: Cell {
+    town.floors[one].is_open(cell)
+      and town.floors[other].is_open(cell)
+      and not town.true_patch.has(cell)
+  }
+
+  left_out = if one != 0 and other != 0 { 0 } else if one != 1 and other != 1 { 1 } else { 2 }
+  decoy = town.false_patches[left_out][0][0]
+  prove is_open_without(town.floors, left_out, decoy) and not town.true_patch.has(decoy)
+}
+
 pub fn Town.depth(self) -> Depth { @floors.size }
 
 pub fn Town.landmark_at(self, cell: Cell) -> LandmarkKind? {
