@@ -23,6 +23,11 @@ pub fn Journal.record(edit self, take dig: Dig) {
 pub fn Journal.next_undug(self, from: Address) -> Address? {
   claim if result is some(address) { address.depth == from.depth and not @has_dug(address) }
 
+  // The first screen gives its example's answer away, so that's never dealt.
+  claim if result is some(address) and from.number >= builder.first_dealt {
+    address.number >= builder.first_dealt
+  }
+
   var address = from
   for _ in builder.first_dealt..=builder.last_number {
     if not @has_dug(address) { return address }
@@ -34,8 +39,20 @@ pub fn Journal.next_undug(self, from: Address) -> Address? {
 
 pub type Part = early | middle | late
 
+// The first and last floors are early and late, or the first and last two in a town of five or
+// more.
+spec fn is_in(part: Part, level: Int, depth: Depth) -> Bool {
+  at_each_end = if depth >= 5 { 2 } else { 1 }
+  match part {
+    :early => level < at_each_end
+    :middle => at_each_end <= level < depth - at_each_end
+    :late => level >= depth - at_each_end
+  }
+}
+
 pub fn part_of(level: Int, depth: Depth) -> Part {
   require 0 <= level < depth
+  claim is_in(result, level, depth)
 
   third = (depth + 1) / 3
   if level < third { :early } else if level < depth - third { :middle } else { :late }
@@ -52,6 +69,12 @@ pub proof fn parts_are_even(level: Int, depth: Depth) {
 pub data Tally { slipped: Int = 0, seen: Int = 0 }
 
 pub fn Tally.percent(self) -> Int {
+  require 0 <= @slipped <= @seen
+  claim 0 <= result <= 100 and if @slipped == 0 { result == 0 }
+
+  // It's within half a point of the true rate.
+  claim 2 * (result * @seen - 100 * @slipped).abs() <= @seen
+
   if @seen == 0 { 0 } else { (100 * @slipped + @seen / 2) / @seen }
 }
 
@@ -71,16 +94,44 @@ fn Journal.tally(self, counts: fn(Int, Depth) -> Bool) -> Tally {
   tally
 }
 
+spec fn seen_in(digs: [Dig], part: Part) -> Int {
+  digs.sum(
+    dig => range_list(0, dig.address.depth).count(level => is_in(part, level, dig.address.depth))
+  )
+}
+
+spec fn slipped_in(digs: [Dig], part: Part) -> Int {
+  digs.sum(
+    dig => range_list(0, dig.address.depth)
+      .count(level => is_in(part, level, dig.address.depth) and dig.slipped_levels.has(level))
+  )
+}
+
 pub fn Journal.part_tally(self, part: Part) -> Tally {
+  claim result.seen == seen_in(@digs, part) and result.slipped == slipped_in(@digs, part)
+  claim 0 <= result.slipped <= result.seen
+
   @tally((level, depth) => part_of(level, depth) == part)
 }
 
 // The tally for one level, over the towns of one depth.
 pub fn Journal.level_tally(self, level: Int, depth: Depth) -> Tally {
+  require 0 <= level < depth
+  claim result.seen == @digs.count(dig => dig.address.depth == depth)
+  claim result.slipped
+    == @digs.count(dig => dig.address.depth == depth and dig.slipped_levels.has(level))
+
   @tally((dug_level, dug_depth) => dug_level == level and dug_depth == depth)
 }
 
 pub fn Journal.clear_count(self, depth: Depth) -> Int {
+  claim result == @digs.count(dig => dig.address.depth == depth and dig.slipped_levels == [])
+
+  // No dig counts both as clear and as a slip.
+  claim every level in 0..depth {
+    result + @level_tally(level, depth).slipped <= @level_tally(level, depth).seen
+  }
+
   @digs.count(dig => dig.address.depth == depth and dig.slipped_levels.is_empty())
 }
 
@@ -89,15 +140,58 @@ const fewest_telling_slips = 3
 
 pub type Pattern = no_digs | no_slips | unclear | weakest(Part)
 
+spec fn has_highest_rate(digs: [Dig], part: Part) -> Bool {
+  every other: Part {
+    other == part
+      or slipped_in(digs, part) * seen_in(digs, other)
+        > slipped_in(digs, other) * seen_in(digs, part)
+  }
+}
+
 pub fn Journal.pattern(self) -> Pattern {
+  claim (result == :no_digs) == (@digs.size == 0)
+  claim (result == :no_slips)
+    == (@digs.size > 0 and every dig in @digs { dig.slipped_levels == [] })
+  claim every part: Part {
+    (result == :weakest(part)) == (slipped_in(@digs, part) >= 3 and has_highest_rate(@digs, part))
+  }
+
   if @digs.is_empty() { return :no_digs }
   if @digs.all(dig => dig.slipped_levels.is_empty()) { return :no_slips }
 
   for part in Part.all {
-    tally = @part_tally(part)
-    is_worst = Part.all.all(other => other == part or tally.is_worse_than(@part_tally(other)))
-    if is_worst and tally.slipped >= fewest_telling_slips { return :weakest(part) }
+    if @is_weakest(part) { return :weakest(part) }
   }
 
   :unclear
+}
+
+fn Journal.is_weakest(self, part: Part) -> Bool {
+  claim result == (slipped_in(@digs, part) >= 3 and has_highest_rate(@digs, part))
+
+  tally = @part_tally(part)
+  is_worst = Part.all.all(other => other == part or tally.is_worse_than(@part_tally(other)))
+  is_worst and tally.slipped >= fewest_telling_slips
+}
+
+// The words never contradict the bars beside them.
+pub proof fn words_match_bars(journal: Journal, part: Part) {
+  claim if journal.pattern() == :no_slips { journal.part_tally(part).slipped == 0 }
+  claim if journal.pattern() is :weakest(named) {
+    journal.part_tally(named).percent() >= journal.part_tally(part).percent()
+  }
+
+  if journal.pattern() is :weakest(named) and named != part {
+    rounding_keeps_order(journal.part_tally(named), journal.part_tally(part))
+  }
+}
+
+proof fn rounding_keeps_order(worse: Tally, better: Tally) {
+  require 0 <= worse.slipped <= worse.seen and 0 <= better.slipped <= better.seen
+  require worse.slipped * better.seen > better.slipped * worse.seen
+  claim worse.percent() >= better.percent()
+
+  (high, low) = (worse.percent(), better.percent())
+  prove (2 * high + 1) * worse.seen * better.seen >= 200 * worse.slipped * better.seen
+  prove (2 * low - 1) * better.seen * worse.seen <= 200 * better.slipped * worse.seen
 }

@@ -1,12 +1,4 @@
-// Each pair is a town's depth and the levels that slipped in it.
-fn journal_of(digs: [(Depth, List<Int>)]) -> Journal {
-  var journal = Journal {}
-  for i, (depth, slipped_levels) in digs {
-    journal.record(Dig { address: Address { number: 1000 + i, depth }, slipped_levels })
-  }
-
-  journal
-}
+import ./sketch { journal_of }
 
 fn parts(depth: Depth) -> Text {
   List.filled_by(depth, level => part_of(level, depth).name[..1]).join("")

@@ -1,6 +1,9 @@
-// Helpers that let a test draw its cells.
+// Helpers that let a test draw its cells, or list its digs.
+import ./builder { Address }
 import ./floor { Block, Floor, Room }
 import ./grid { Cell }
+import ./journal { Dig, Journal }
+import ./town { Depth }
 
 // The cells at which a drawing has one of these marks.
 pub fn drawn(drawing: Str, marks: Str = "o") -> List<Cell> {
@@ -31,4 +34,14 @@ pub fn drawn_floor(drawing: Str) -> Floor {
   })
 
   Floor { rooms, streets: drawn(drawing, marks: "+") }
+}
+
+// Each pair is a town's depth and the levels that slipped in it.
+pub fn journal_of(digs: [(Depth, List<Int>)]) -> Journal {
+  var journal = Journal {}
+  for i, (depth, slipped_levels) in digs {
+    journal.record(Dig { address: Address { number: 1000 + i, depth }, slipped_levels })
+  }
+
+  journal
 }

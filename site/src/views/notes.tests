@@ -3,6 +3,8 @@ import test_tabs { BrowserTab, css, role, wait }
 import ../playing { attribute, dig, mark, open_game, open_only_on, read_plans }
 import ../rules/builder { Address }
 import ../rules/journal { Dig, Journal }
+import ../rules/sketch { journal_of }
+import ../rules/town { Depth }
 
 with test_tabs
 
@@ -36,6 +38,35 @@ test "the notes add up the floors that slipped, name the weakest part, and outla
     == ["1 of 3 clear", "0 of 1 clear", "0 of 1 clear", "not dug", "not dug"]
   expect tab.texts(css(".core-3 li")) == ["33%", "33%", "0%"]
   expect tab.texts(css(".core-4 li")) == ["0%", "0%", "100%", "0%"]
+}
+
+// Each pair is a town's depth and the levels that slipped in it.
+fn open_with_digs(digs: [(Depth, List<Int>)]) -> BrowserTab {
+  tab = open_game()
+  tab.store(:local, "journal", json.encode(journal_of(digs)))
+  tab
+}
+
+test "every figure is right for the deepest towns" {
+  tab = open_with_digs([(7, [0, 1, 6]), (7, [1, 4]), (7, []), (6, [1, 2]), (6, []), (5, [0, 3])])
+  expect figures(tab) == ["5 of 12 slipped", "2 of 14 slipped", "2 of 12 slipped"]
+  for (part, percent) in [("early", 42), ("middle", 14), ("late", 17)] {
+    expect attribute(tab, ".part-{part} .bar span", "style").contains(" {percent}%")
+  }
+
+  expect tab.texts(css(".core figcaption span"))
+    == ["not dug", "not dug", "0 of 1 clear", "1 of 2 clear", "1 of 3 clear"]
+  expect tab.texts(css(".core-5 li")) == ["100%", "0%", "0%", "100%", "0%"]
+  expect tab.texts(css(".core-6 li")) == ["0%", "50%", "50%", "0%", "0%", "0%"]
+  expect tab.texts(css(".core-7 li")) == ["33%", "67%", "0%", "0%", "33%", "0%", "33%"]
+  expect attribute(tab, ".core-7 li:nth-of-type(2)", "style").contains(" 67%")
+}
+
+test "the words and the red bar name the part that slips" {
+  (level, name) = each((1, "Early"), (4, "Middle"), (5, "Late"))
+  tab = open_with_digs([(7, [level]), (7, [level]), (7, [level])])
+  expect tab.has_text(css(".pattern"), "{name} floors slip most often.")
+  expect tab.texts(css(".weakest b")) == [name]
 }
 
 test "the notes are hidden while drilling, and a reload then doesn't lose the dig" {
