@@ -34,7 +34,8 @@ Where the brief was silent:
   has *slipped* if the shaft met rock on it.
 - The first and last floors are early and late, or the first and last two in a town of five or
   more. The notes name a weakest part once it has three slips, and a higher rate than the others.
-  That describes your digs so far, and isn't a statistical test.
+  The rate has to be higher both floor for floor, as the bars show it, and with each dig counted
+  equally. That describes your digs so far, and isn't a statistical test.
 - A dig is noted when the drill starts. A town that you give up, or dig again, isn't noted.
 - The clock stops while the tab is hidden.
 - A town is built from its number and depth, so a change to the builder changes where old links go.

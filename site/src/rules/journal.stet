@@ -148,13 +148,30 @@ spec fn has_highest_rate(digs: [Dig], part: Part) -> Bool {
   }
 }
 
+// How much of this part slipped in one dig, in sixths, since a part has one, two or three floors.
+spec fn sixths(dig: Dig, part: Part) -> Int {
+  levels = range_list(0, dig.address.depth)
+  6 * levels.count(level => is_in(part, level, dig.address.depth) and dig.slipped_levels.has(level))
+    / levels.count(level => is_in(part, level, dig.address.depth))
+}
+
+// The middle is half of a town of four floors, and a fifth of a town of five. So bad digs at one
+// depth can give it the highest rate by themselves, unless each dig also gets an equal say.
+spec fn is_worst_dig_for_dig(digs: [Dig], part: Part) -> Bool {
+  every other: Part {
+    other == part or digs.sum(dig => sixths(dig, part)) > digs.sum(dig => sixths(dig, other))
+  }
+}
+
+spec fn is_to_blame(digs: [Dig], part: Part) -> Bool {
+  slipped_in(digs, part) >= 3 and has_highest_rate(digs, part) and is_worst_dig_for_dig(digs, part)
+}
+
 pub fn Journal.pattern(self) -> Pattern {
   claim (result == :no_digs) == (@digs.size == 0)
   claim (result == :no_slips)
     == (@digs.size > 0 and every dig in @digs { dig.slipped_levels == [] })
-  claim every part: Part {
-    (result == :weakest(part)) == (slipped_in(@digs, part) >= 3 and has_highest_rate(@digs, part))
-  }
+  claim every part: Part { (result == :weakest(part)) == is_to_blame(@digs, part) }
 
   if @digs.is_empty() { return :no_digs }
   if @digs.all(dig => dig.slipped_levels.is_empty()) { return :no_slips }
@@ -167,11 +184,47 @@ pub fn Journal.pattern(self) -> Pattern {
 }
 
 fn Journal.is_weakest(self, part: Part) -> Bool {
-  claim result == (slipped_in(@digs, part) >= 3 and has_highest_rate(@digs, part))
+  claim result == is_to_blame(@digs, part)
 
-  tally = @part_tally(part)
-  is_worst = Part.all.all(other => other == part or tally.is_worse_than(@part_tally(other)))
+  (tally, share) = (@part_tally(part), @sixths_slipped(part))
+  is_worst = Part.all.all(
+    other => other == part
+      or (tally.is_worse_than(@part_tally(other)) and share > @sixths_slipped(other))
+  )
   is_worst and tally.slipped >= fewest_telling_slips
+}
+
+fn Journal.sixths_slipped(self, part: Part) -> Int {
+  claim result == @digs.sum(dig => sixths(dig, part))
+
+  @digs.sum(dig => dig.sixths_slipped(part))
+}
+
+fn Dig.sixths_slipped(self, part: Part) -> Int {
+  claim result == sixths(self, part)
+
+  var seen = 0, slipped = 0
+  for level in 0..@address.depth {
+    if part_of(level, @address.depth) != part { continue }
+    seen += 1
+    if @slipped_levels.has(level) { slipped += 1 }
+  }
+
+  6 * slipped / seen
+}
+
+// If each of her shafts met rock on every floor or on none, no part has slipped more than another.
+pub proof fn even_slips_blame_no_part(journal: Journal) {
+  require every dig in journal.digs {
+    every level in 0..dig.address.depth {
+      dig.slipped_levels.has(level) == dig.slipped_levels.has(0)
+    }
+  }
+
+  claim journal.pattern() is not :weakest(_)
+
+  sum_same(journal.digs, dig => sixths(dig, :early), dig => sixths(dig, :middle))
+  sum_same(journal.digs, dig => sixths(dig, :late), dig => sixths(dig, :middle))
 }
 
 // The words never contradict the bars beside them.

@@ -26,6 +26,12 @@ test "the middle isn't blamed just for having more floors" {
   expect journal_of([(4, [0, 1]), (4, [0, 2]), (4, [0, 1, 2])]).pattern() == :weakest(:early)
 }
 
+test "the middle isn't blamed for bad digs in towns that have more of it" {
+  expect journal_of([(3, []), (4, [0, 1, 2, 3]), (4, [0, 1, 2, 3])]).pattern() == :unclear
+  expect journal_of([(3, []), (4, [0, 1, 3]), (4, [0, 1, 2, 3])]).pattern() == :unclear
+  expect journal_of([(3, []), (4, [1, 2]), (4, [0, 1, 2, 3])]).pattern() == :weakest(:middle)
+}
+
 test "no part is blamed for a tie, or for a slip or two" {
   expect journal_of([]).pattern() == :no_digs
   expect journal_of([(5, [])]).pattern() == :no_slips
