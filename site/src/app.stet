@@ -11,11 +11,14 @@ import ./views/drilling { Drilling }
 import ./views/marking { Marking }
 import ./views/notes { Notes }
 import ./views/scene { Scene }
+import ./views/sharing { BrowserCopier, Copier }
 import ./views/sound
 import ./views/welcome { Welcome }
 
 // With this, the built site works in any folder.
 const config = site.Config { base: "./" }
+
+with Copier = BrowserCopier {}
 
 view Page() {
   // The notes would distract from a round, and would give its ending away.

@@ -30,6 +30,21 @@ fn accept(sent: Invitation) {
 
 fn forget_link() { router.replace("?") }
 
+// A test can't make the browser's clipboard refuse, so the page reaches it through this port.
+pub port Copier {
+  put(text: Str) within forever -> copied | refused
+}
+
+pub data BrowserCopier {}
+
+pub BrowserCopier is Copier {
+  fn put(self, text: Str) -> Copier.put {
+    claim if result == :copied { Clipboard.write(text) returned true }
+
+    if await Clipboard.write(text) { :copied } else { :refused }
+  }
+}
+
 pub view ShareButton() {
   <button class="ghost" on.click={await copy_link()}>
     <Icon name={icons.link}/>
@@ -40,7 +55,7 @@ pub view ShareButton() {
 fn copy_link() {
   invitation = Invitation { address: game.address, pace: game.pace else return }
   link = window.location.origin + window.location.pathname + invitation.query()
-  if await Clipboard.write(link) {
+  if await Copier.put(link) is :copied {
     toasts.show("A link to town {invitation.address.number} is on your clipboard.", kind: :success)
   } else {
     toasts.show("Copy this link: {link}", duration: 30s)

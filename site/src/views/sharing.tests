@@ -1,4 +1,4 @@
-import test_tabs { css, open_tab, wait }
+import test_tabs { BrowserTab, css, open_tab, wait }
 import ../playing { dig, enter_town, heading, open_game, open_only_on, read_plans }
 import ../rules/builder { Address }
 import ../rules/sketch { names }
@@ -21,6 +21,35 @@ test "a friend who opens the link sees the same plans at the same pace" {
   expect friend.has_text(css(".invited"), "with 4 floors and a glance of 3 seconds.")
   friend.click("Follow the hen")
   expect read_plans(friend) == plans
+}
+
+type RefusingCopier {}
+
+RefusingCopier is Copier {
+  fn put(self, _text: Str) -> Copier.put { :refused }
+}
+
+fn finish_and_share(tab: BrowserTab) {
+  dig(tab, read_plans(tab)[0][0])
+  tab.click("Send this town to a friend")
+}
+
+test "a copied link has the town, its depth and its pace, and the page says that it's copied" {
+  tab = open_game("/?town=4821&floors=4&pace=stroll")
+  tab.click("Follow the hen")
+  finish_and_share(tab)
+  expect tab.copied() == "https://page.test/?town=4821&floors=4&pace=stroll"
+  expect tab.is_visible("A link to town 4821 is on your clipboard.")
+  expect not tab.has_text(css("body"), "Copy this link")
+}
+
+test "if the clipboard is refused, the link is shown for long enough to copy by hand"
+    with Copier = RefusingCopier {} {
+  tab = enter_town(Address { number: 4821, depth: 4 })
+  finish_and_share(tab)
+  expect tab.copied() is none and not tab.has_text(css("body"), "on your clipboard")
+  wait(25s)
+  expect tab.is_visible("Copy this link: https://page.test/?town=4821&floors=4&pace=trot")
 }
 
 test "the page draws the very town that the rules build" {
