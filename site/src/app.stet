@@ -4,6 +4,8 @@ import site
 import widgets/dialog
 import widgets/toasts
 import ./game
+import ./notebook
+import ./rules/round { Round }
 import ./views/board { Hatching }
 import ./views/chase { Chase }
 import ./views/cutaway { Cutaway }
@@ -19,6 +21,10 @@ import ./views/welcome { Welcome }
 const config = site.Config { base: "./" }
 
 with Copier = BrowserCopier {}
+
+// The notes are only erased once the player agrees, and a dig is only noted as its drill starts.
+claim before notebook.erase() { dialog.confirm returned true }
+claim before notebook.record(_) { Round.drill returned some(_) }
 
 view Page() {
   // The notes would distract from a round, and would give its ending away.

@@ -36,6 +36,8 @@ spec fn place(stage: Stage, depth: Depth) -> Int {
 
 // The mark, once the drill has started on it.
 pub fn Stage.drilled(self) -> Cell? {
+  claim if self is :drilling(mark, _) | :finished(mark) { result == mark } else { result is none }
+
   match self {
     :drilling(mark, _) | :finished(mark) => mark
     else => none
@@ -56,6 +58,7 @@ pub type Round {
 
 pub fn Round.new(depth: Depth, pace: Pace) -> Round {
   claim result.stage == :falling(0) and result.depth == depth and result.pace == pace
+  claim result.elapsed == 0
 
   Round { depth, pace, stage: :falling(0), elapsed: 0 }
 }
@@ -82,9 +85,23 @@ pub fn Round.pass_time(edit self, milliseconds: Size) {
     (@stage != old @stage) == (old @elapsed + milliseconds >= @pace.glance)
   }
 
-  claim if @stage == old @stage and @stage is :looking(_) {
+  // The dark between two floors lasts its full time, and only the player ends the marking.
+  claim if old @stage is :falling(_) {
+    (@stage != old @stage) == (old @elapsed + milliseconds >= fall_time)
+  }
+
+  claim if old @stage is :drilling(_, _) {
+    (@stage != old @stage) == (old @elapsed + milliseconds >= drill_time)
+  }
+
+  claim if old @stage is :marking(_) | :finished(_) { self == old self }
+
+  claim if @stage == old @stage and @stage is :falling(_) | :looking(_) | :drilling(_, _) {
     @elapsed == old @elapsed + milliseconds
   }
+
+  // A stage gets all of its time, and the surface has no mark until she makes one.
+  claim if @stage != old @stage { @elapsed == 0 and @stage is not :marking(some(_)) }
 
   claim @depth == old @depth and @pace == old @pace
   claim @stage.drilled() == (old @stage).drilled()
@@ -98,6 +115,8 @@ pub fn Round.hurry(edit self) {
   claim @depth == old @depth and @pace == old @pace
   claim if old @stage is :looking(_) {
     place(@stage, @depth) == place(old @stage, @depth) + 1
+      and @elapsed == 0
+      and @stage is not :marking(some(_))
   } else {
     self == old self
   }
@@ -106,6 +125,7 @@ pub fn Round.hurry(edit self) {
 }
 
 pub fn Round.mark(edit self, cell: Cell) {
+  claim @depth == old @depth and @pace == old @pace
   claim if old @stage is :marking(_) { @stage == :marking(cell) } else { self == old self }
 
   if @stage is :marking(_) { @stage = :marking(cell) }
@@ -113,8 +133,9 @@ pub fn Round.mark(edit self, cell: Cell) {
 
 // Gives the mark if this call started the drill.
 pub fn Round.drill(edit self) -> Cell? {
+  claim @depth == old @depth and @pace == old @pace
   claim if old @stage is :marking(some(mark)) {
-    result == mark and @stage == :drilling(mark, 0)
+    result == mark and @stage == :drilling(mark, 0) and @elapsed == 0
   } else {
     result is none and self == old self
   }
