@@ -16,6 +16,7 @@ pub type Outcome =
 pub fn rock_levels(town: Town, mark: Cell) -> List<Int> {
   claim every level in result { 0 <= level < town.floors.size }
   claim every level, floor in town.floors { result.has(level) == not floor.is_open(mark) }
+  claim every i in 1..result.size { result[i - 1] < result[i] }
 
   var levels = List<Int>()
   for level, floor in town.floors {
@@ -38,6 +39,9 @@ pub fn outcome(town: Town, mark: Cell) -> Outcome {
   claim if result is :fooled(blamed) | :close(blamed) {
     every level, floor in town.floors { floor.is_open(mark) == (level != blamed) }
   }
+
+  claim (result == :lost) == (town.floors.count(floor => not floor.is_open(mark)) >= 2)
+  claim if result is :fooled(level) { town.false_patches[level].any(patch => patch.has(mark)) }
 
   match rock_levels(town, mark) {
     [] => :clear

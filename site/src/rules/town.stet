@@ -93,6 +93,9 @@ pub proof fn two_floors_settle_nothing(town: Town, one: Int, other: Int) {
 pub fn Town.depth(self) -> Depth { @floors.size }
 
 pub fn Town.landmark_at(self, cell: Cell) -> LandmarkKind? {
+  // The drill won't start on a landmark, so one must never stand in the way of a win.
+  claim if @true_patch.has(cell) { result is none }
+
   @landmarks.first_where(landmark => landmark.cell == cell)?.kind
 }
 
