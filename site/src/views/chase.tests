@@ -1,8 +1,11 @@
 import test_tabs { css, wait }
 import ../playing {
-  attribute, cell_under, filled_cells, heading, is_outline_of, open_game, read_plans,
+  attribute, cell_under, dig, enter_town, filled_cells, heading, is_outline_of, open_game,
+  read_plans,
 }
+import ../rules/builder { Address }
 import ../rules/patch { patches }
+import ../rules/sketch { at }
 
 with test_tabs
 
@@ -116,4 +119,24 @@ test "the hen stays where she lands for someone who has asked for less motion" {
   landing = cell_under(tab, ".runaway")
   wait(5s)
   expect cell_under(tab, ".runaway") == landing
+}
+
+test "at every depth, nothing but the lit plan shows a floor before the drill starts" {
+  tab = enter_town(Address { number: 4821, depth: each(3, 4, 5, 6, 7) })
+  spoilers = css(".cut, .tracing, .lit, .true-patch, .false-patches, .finding, .shaft, .notes")
+  while heading(tab) != "Where will you dig?" {
+    expect tab.count(spoilers) == 0 and tab.count(css(".plan")) == 0
+    expect attribute(tab, ".board", "aria-label") == "It's too dark to see."
+    wait(1300ms)
+    expect tab.count(spoilers) == 0 and tab.count(css(".plan")) == 1
+    tab.click(css(".controls .primary"))
+  }
+
+  expect tab.count(spoilers) == 0 and tab.count(css(".plan")) == 0
+  dig(tab, at("A1"))
+  for shown in [
+    ".cut", ".tracing", ".true-patch", ".false-patches", ".finding", ".shaft", ".notes",
+  ] {
+    expect tab.count(css(shown)) > 0
+  }
 }

@@ -34,6 +34,7 @@ test "the cutaway lights the hen's floor, and gives no plan away before the dril
 
 test "the cutaway is a true slice through the row that was marked" {
   tab = open_game()
+  tab.click(each("3 floors", "7 floors"))
   tab.click("Follow the hen")
   plans = read_plans(tab)
   cell = open_only_on(plans, [each(0, 1, 2)])[0]

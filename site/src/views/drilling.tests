@@ -1,7 +1,9 @@
 import test_tabs { BrowserTab, css, wait }
 import ../playing {
-  cell_under, dig, filled_cells, heading, is_outline_of, mark, open_game, open_only_on, read_plans,
+  cell_under, dig, enter_town, filled_cells, heading, is_outline_of, mark, open_game, open_only_on,
+  read_plans,
 }
+import ../rules/builder { Address }
 import ../rules/grid { Cell }
 import ../rules/patch { patches }
 import ../rules/sketch { at }
@@ -15,8 +17,8 @@ fn after_the_chase() -> (BrowserTab, List<List<Cell>>) {
 }
 
 fn false_patches_without(plans: [List<Cell>], forgotten: Int) -> List<List<Cell>> {
-  kept = [0, 1, 2].filter(level => level != forgotten)
-  imagined = patches(plans[kept[0]].filter(cell => plans[kept[1]].has(cell)))
+  kept = plans[..forgotten] + plans[forgotten + 1..]
+  imagined = patches(kept[0].filter(cell => kept.all(plan => plan.has(cell))))
   imagined.filter(patch => not patch.any(cell => plans[forgotten].has(cell)))
 }
 
@@ -126,4 +128,27 @@ test "the next town keeps the pace, and is no deeper than seven floors" {
   tab.click(if depth == 6 { "Go deeper: 7 floors" } else { "Try another town" })
   wait(4500ms)
   expect heading(tab) == "Floor 2 of 7"
+}
+
+// A fault that only begins below the third floor would get past the tests above.
+test "in the deepest town, the stack, the log and the notes name whichever floor was forgotten" {
+  forgotten = each(0..7)
+  tab = enter_town(Address { number: 4821, depth: 7 })
+  plans = read_plans(tab)
+  expected = false_patches_without(plans, forgotten)
+  dig(tab, expected[0][0])
+
+  expect heading(tab) == "Floor {forgotten + 1} slipped"
+  expect is_outline_of(tab, ".mistake", expected[0])
+  (findings, rates) = (tab.texts(css(".finding")), tab.texts(css(".core-7 li")))
+  for level, plan in plans {
+    expect (findings[level] == "solid rock") == (level == forgotten)
+    expect rates[level] == if level == forgotten { "100%" } else { "0%" }
+    expect is_outline_of(tab, ".tracing.level-{level} .pencil", plan)
+    expect filled_cells(tab, ".tracing.level-{level} .shading")
+      == grid.all_cells().filter(cell => not plan.has(cell))
+  }
+
+  tab.click("Stack floor {forgotten + 1}")
+  expect filled_cells(tab, ".false-patches .fill") == expected.flat_map(patch => patch)
 }
