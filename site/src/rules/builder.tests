@@ -1,5 +1,6 @@
 import codec
 import sha256 { Sha256 }
+import ./hen
 import ./patch { patches }
 import ./sketch { names }
 
@@ -67,6 +68,12 @@ test "every address has a town, and it's the same one as ever" {
     town = build(Address { number, depth })
     expect town.depth() == depth
     hash.add(portrait(town))
+
+    // The hen panics if she finds no way down, and the page tells rooms apart by their purposes.
+    expect hen.runs(town.floors).size == depth
+    for floor in town.floors {
+      expect Set.of(floor.rooms.map(room => room.purpose)).size == floor.rooms.size
+    }
   }
 
   expect codec.hex(hash.digest()[..8]) == fingerprint(depth)
