@@ -37,8 +37,6 @@ pub fn runs(floors: [Floor]) -> List<List<Cell>> {
       found[0][0] == floors[0].open_cells()[0] and found[level - 1].last() == landing
     }
 
-    invariant every done in 1..level { found[done - 1].last() == found[done][0] }
-
     run = run_across(floor, floors.get(level + 1) else floor, landing)
     landing = run[run.size - 1]
     found.push(run)

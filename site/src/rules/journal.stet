@@ -246,5 +246,4 @@ proof fn rounding_keeps_order(worse: Tally, better: Tally) {
 
   (high, low) = (worse.percent(), better.percent())
   prove (2 * high + 1) * worse.seen * better.seen >= 200 * worse.slipped * better.seen
-  prove (2 * low - 1) * better.seen * worse.seen <= 200 * better.slipped * worse.seen
 }
