@@ -19,6 +19,13 @@ It's written in Stet, whose pages are experimental. It has only been tried in Ch
     stet prove          # proves the claims
     stet release        # writes the site to site/dist
 
+## An open question
+
+Should the field notes hold back a verdict that comes only from the mix of depths? The middle is
+half of a town of four floors, and a third of a town of three. So one clear town of three, and two
+of four where every floor slipped, give the middle the longest bar. For now the notes call that "no
+clear pattern", and don't blame the middle.
+
 ## The rules that it keeps
 
 1. Exactly one connected patch of cells is open on every level, and all of it is in a room on
@@ -26,6 +33,9 @@ It's written in Stet, whose pages are experimental. It has only been tried in Ch
 2. Leaving out any one floor creates at least one false patch. That's a separate patch, and not
    just a wider edge on the true one.
 3. Every plan of a town is shown at the same scale and with the same landmarks.
+4. The hen doesn't give the true patch away. Each hole that she drops through shows one cell that's
+   open on two floors, as their plans do, and it may happen to be in the true patch.
+5. A link leads to the same town tomorrow.
 
 Where the brief was silent:
 
@@ -38,30 +48,59 @@ Where the brief was silent:
   equally. That describes your digs so far, and isn't a statistical test.
 - A dig is noted when the drill starts. A town that you give up, or dig again, isn't noted.
 - The clock stops while the tab is hidden.
-- A town is built from its number and depth, so a change to the builder changes where old links go.
+- A town is built from its number and depth, so a change to the builder could move old links. The
+  fingerprints in builder.tests then fail, and shouldn't be updated just to pass.
 
 ## What's proved
+
+These cover calls that return, and don't rule out a panic. No proof covers what's drawn.
 
 - **Every town keeps rules 1 and 2,** and has no landmark in open space. These are checked each time
   a town is made, and it's proved that nothing that breaks them gets past that check. That the
   builder always finds a town that passes is tested, for all 49,995 of them.
-- **A shaft wins exactly when it's open on every floor.** The floors that are listed as rock are
-  just those that are solid there, and one floor is singled out only if it alone was solid.
-- **A round takes its stages in order,** and never goes back to a floor or skips one. A glance ends
-  when its time is up or you move on, and the mark can't change once the drill has started.
-  Measuring the time is only tested.
-- **A second dig in a town doesn't change the journal,** and a first one is added to its end.
-- **Every depth has early, middle and late floors,** with as many early ones as late.
+- **A shaft wins exactly when it's open on every floor,** and no landmark stands on a winning cell.
+  The floors that are listed as rock are just those that are solid there, in order. One floor is
+  singled out exactly when it alone was solid, and "a false patch" is only said of a real one. That
+  a false patch is never called a near miss is only tested.
+- **The hen's run on a floor depends only on that floor, the one below and where she landed,** and
+  any two floors leave a wrong cell that's open on both. The top floor alone says where she starts.
+  She keeps to open space, moves a cell at a time, and lands under her last hole. Her landing place
+  does carry over from the floors above, so that her runs show no bias is only tested.
+- **A round takes its stages in order,** never goes back to a floor or skips one, and keeps its
+  depth and pace. A glance starts with all of its time, and ends when that's up or you move on. The
+  mark can't change once the drill has started. Measuring the time is only tested.
+- **A second dig in a town doesn't change the journal,** and a first one is added to its end. The
+  page only notes a dig as a drill starts, and only erases the notes after a yes. That the dig has
+  the right town and floors, and is saved, is only tested.
+- **The notes' figures are the journal's true counts,** by part, by floor and of clear digs, and a
+  percentage is within half a point. Early, middle and late are as described above.
+- **A weakest part is named exactly when the rule above says so.** Its bar is never shorter than
+  another's, and no part is named if each dig slipped on every floor or on none.
+- **A link's number, depth and pace read back as they were written.** Joining them into a link, and
+  taking that apart, are only tested.
+- **A link only counts as copied if the browser said so.** What the page says then is only tested.
+
+The proofs about when the page notes, erases or copies rest on Stet's experimental model of a page.
 
 ## What's only tested
 
-- Rule 3. A town has one list of landmarks, and one view draws the frame round every plan. Tests
-  compare the landmarks and the board's box on the screen from one stage to the next.
+- Rule 3. The view that frames every plan reads the town's landmarks itself. Tests look for them at
+  each stage of a round at every depth, and measure all seven plans of a town on the screen.
+- Rule 4, beyond the proof. In 1,000 towns of each depth, tests compare how often the hen crosses
+  the true patch, or stops in it or in its row or column, with the same for the false patches. They
+  fail if she favors it by a third, or goes there a quarter as often, and would miss a slighter or
+  a different hint. Page tests follow her on the plans and in the cutaway, where she also waits.
+- Rule 5. A fingerprint for each depth pins the landmarks, rooms and streets of all 49,995 towns.
+  Page tests open a few old links, and check that the browser builds the same towns.
 - All that's drawn and said. The page tests play by reading the plans out of the SVG, and check the
-  stack, the false patches, the cutaway, the drill's log and the notes against them.
-- Telling a false patch from a near miss, and the notes' sums and their choice of a weakest part.
-- That streets join all of a floor's rooms, and that the hen keeps to open space.
-- Links, saved choices, the keyboard, two tabs at once, and the layout at four sizes of window.
+  stack, the false patches, the cutaway, the drill's log and the notes against them, mostly in towns
+  of three floors and of seven.
+- Telling a false patch from a near miss, and the false patches of any pile of sheets. These are
+  compared with a plain model, in a sample of towns.
+- That streets join all of a floor's rooms, in a sample of towns, and that the hen finds a way down
+  in every town.
+- That the link is shown to copy by hand if the clipboard refuses. The refusal is a fake one.
+- Saved choices, the keyboard, two tabs at once, and the layout at four sizes of window.
 
 Nobody has listened to the sounds or tried a screen reader. A test only checks that the browser
 accepts the sounds of a round.
