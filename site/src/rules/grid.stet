@@ -8,7 +8,9 @@ pub data Cell { column: Line, row: Line }
 
 // Cells that only meet at a corner aren't neighbors.
 pub fn are_neighbors(a: Cell, b: Cell) -> Bool {
-  claim result == ((a.row == b.row and (a.column - b.column is -1 | 1)) or (a.column == b.column and (a.row - b.row is -1 | 1)))
+  claim result
+    == ((a.row == b.row and (a.column - b.column is -1 | 1))
+      or (a.column == b.column and (a.row - b.row is -1 | 1)))
 
   (a.column - b.column).abs() + (a.row - b.row).abs() == 1
 }

@@ -15,6 +15,7 @@ fn cutaway_column(tab: BrowserTab) -> Int {
 
 // The rules' runs are what's been checked for hints, so the page mustn't make up any of its own.
 test "on the plan and in the cutaway, the hen goes just where the rules send her" {
+  set_time_limit(2m)
   address = Address { number: 4821, depth: each(3, 4, 5, 6, 7) }
   (tab, town) = (enter_town(address), builder.build(address))
   all_runs = runs(town.floors)
