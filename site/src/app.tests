@@ -23,6 +23,20 @@ test "the whole board is in sight, and stays put from the first plan to the stac
   expect not tab.overflows_horizontally(css("html"))
 }
 
+test "in half of a laptop's screen, no plan is cut off, and the verdict leaves the stack in sight" {
+  tab = open_game()
+  tab.resize(683, 700)
+  tab.click("Follow the hen")
+  wait(1300ms)
+  first = board_box(tab)
+  expect first.y >= 0.0 and first.y + first.height <= 700.0
+
+  mark(tab, read_plans(tab)[0][0])
+  tab.press("enter")
+  wait(5s)
+  expect tab.is_visible(css(".true-patch")) and board_box(tab) == first
+}
+
 test "a round can be played with the keyboard alone" {
   tab = open_game("/?town=706&floors=3&pace=trot")
   tab.press("enter")
