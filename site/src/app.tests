@@ -1,5 +1,7 @@
 import test_tabs { BoundingBox, BrowserTab, css, wait }
-import ./playing { mark, open_game, read_plans }
+import ./playing { enter_town, mark, open_game, read_plans }
+import ./rules/builder { Address }
+import ./rules/sketch { at }
 
 with test_tabs
 
@@ -35,6 +37,48 @@ test "in half of a laptop's screen, no plan is cut off, and the verdict leaves t
   tab.press("enter")
   wait(5s)
   expect tab.is_visible(css(".true-patch")) and board_box(tab) == first
+}
+
+// These run from a small phone to a large screen, and lie on both sides of the styles' limits.
+fn window_sizes() -> List<(Int, Int)> {
+  var sizes: List<(Int, Int)> = [(568, 280), (667, 331), (844, 340), (1280, 300)]
+  for width in [320, 375, 440, 600, 700, 768, 769, 992, 993, 1920] {
+    for height in [450, 512, 513, 610, 710, 800, 1000] { sizes.push((width, height)) }
+  }
+
+  sizes
+}
+
+fn is_in_window(box: BoundingBox, width: Int, height: Int) -> Bool {
+  (box.x >= 0.0 and box.x + box.width <= F64(width))
+    and (box.y >= 0.0 and box.y + box.height <= F64(height))
+}
+
+// The main button takes the focus, so the page would scroll to it if it were out of sight.
+fn board_in_each_window(tab: BrowserTab) -> List<BoundingBox> {
+  window_sizes().map(((width, height)) => {
+    tab.resize(width, height)
+    (board, button) = (board_box(tab), tab.bounding_box(css(".controls .primary")))
+    expect is_in_window(board, width, height) and board.width > 0.3 * F64(min(width, height))
+    expect is_in_window(button, width, height)
+    board
+  })
+}
+
+test "in a window of any shape, the board and the main button are in sight at each stage" {
+  set_time_limit(5m)
+  tab = enter_town(Address { number: 4821, depth: 7 })
+  wait(1300ms)
+  boards = board_in_each_window(tab)
+  expect tab.count(css(".plan")) == 1
+
+  _ = read_plans(tab)
+  mark(tab, at("A1"))
+  expect board_in_each_window(tab) == boards
+  tab.click("Start the drill")
+  expect board_in_each_window(tab) == boards
+  wait(10s)
+  expect tab.is_visible(css(".true-patch")) and board_in_each_window(tab) == boards
 }
 
 test "a round can be played with the keyboard alone" {
