@@ -57,10 +57,13 @@ button[aria-disabled="true"] { opacity: 0.5 }
 }
 
 @media (orientation: portrait) and (max-width: 62rem) {
-  .page { max-width: 38rem; padding-inline: 0.75rem }
+  .page { --story: 6.1rem; max-width: 38rem; padding-inline: 0.75rem }
   main { grid-template: "story story" "scene scene" "cutaway controls" / 1fr 2.3fr; gap: 0.75rem }
   main:has(.example) { grid-template-areas: "story story" "cutaway controls" "scene scene" }
 
   /* There's room for three lines, so that the board stays put from one stage to the next. */
-  .story { align-content: start; min-height: 6.1rem }
+  .story { align-content: start; min-height: var(--story) }
+
+  /* The board leaves room for the main button, since the page scrolls to that when it gets the focus. */
+  .scene:not(:has(.example)) { justify-self: center; width: min(100%, 100svh - var(--header) - var(--story) - 5rem) }
 }
