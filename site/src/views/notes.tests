@@ -99,6 +99,16 @@ test "two tabs that play at once both get their digs into the notes" {
   expect figures(second) == figures(first)
 }
 
+test "a browser that won't save is reported between rounds, and not during one" {
+  tab = open_game()
+  tab.set_storage_full(true)
+  tab.click("Follow the hen")
+  wait(1300ms)
+  expect tab.count(css(".plan")) == 1 and not tab.has_text(css("body"), "couldn't be saved")
+  dig(tab, open_only_on(read_plans(tab), [0, 1])[0])
+  expect tab.has_text(css("body"), "couldn't be saved")
+}
+
 test "the notes are only erased once the player agrees" {
   tab = open_game()
   play(tab, 3, [0, 1, 2])

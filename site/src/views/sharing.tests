@@ -52,6 +52,16 @@ test "if the clipboard is refused, the link is shown for long enough to copy by 
   expect tab.is_visible("Copy this link: https://page.test/?town=4821&floors=4&pace=trot")
 }
 
+test "a link that's shown to copy by hand doesn't stay up over the next town"
+    with Copier = RefusingCopier {} {
+  tab = enter_town(Address { number: 4821, depth: 4 })
+  finish_and_share(tab)
+  expect tab.has_text(css("body"), "Copy this link")
+  tab.click(css(".controls .primary"))
+  wait(1300ms)
+  expect tab.count(css(".plan")) == 1 and not tab.has_text(css("body"), "Copy this link")
+}
+
 test "the page draws the very town that the rules build" {
   address = Address { number: each(1, 4821, 9999), depth: each(3, 4, 5, 6, 7) }
   expect read_plans(enter_town(address))
