@@ -1,5 +1,5 @@
 import test_tabs { BoundingBox, BrowserTab, css, wait }
-import ./playing { enter_town, mark, open_game, read_plans }
+import ./playing { dig, enter_town, mark, open_game, read_plans }
 import ./rules/builder { Address }
 import ./rules/sketch { at }
 
@@ -79,6 +79,33 @@ test "in a window of any shape, the board and the main button are in sight at ea
   expect board_in_each_window(tab) == boards
   wait(10s)
   expect tab.is_visible(css(".true-patch")) and board_in_each_window(tab) == boards
+}
+
+// `point_at` fails if something else is on top at that point.
+fn expect_uncovered(tab: BrowserTab) {
+  for x in [2.0, 120.0, 240.0, 360.0, 478.0] {
+    for y in [2.0, 120.0, 240.0, 360.0, 478.0] { tab.point_at(css(".board"), x, y) }
+  }
+}
+
+test "whichever button was pressed after the last town, nothing covers the next one's plan" {
+  set_time_limit(5m)
+  tab = enter_town(Address { number: 4821, depth: 3 })
+  tab.resize(667, 331)
+  tab.set_storage_full(each(false, true))
+  _ = read_plans(tab)
+  dig(tab, at("A1"))
+
+  for nth, _ in tab.texts(css("button")) {
+    tab.click(tab.texts(css("button"))[nth])
+    tab.press("escape")
+    if not tab.is_visible("Next floor") { tab.click(css(".controls .primary")) }
+    wait(1300ms)
+    expect tab.count(css(".plan")) == 1
+    expect_uncovered(tab)
+    _ = read_plans(tab)
+    dig(tab, at("A1"))
+  }
 }
 
 test "a round can be played with the keyboard alone" {
