@@ -2,9 +2,11 @@
 import storage
 import ./rules/journal { Dig, Journal }
 
-live saved = storage.slot("journal", Journal {})
+// The slot's own notice would cover the board, so SaveWarning reports a failure in its place.
+live saved = storage.slot("journal", Journal {}, shows_notice: false)
 
 pub live journal = @saved.value
+pub live is_unsaved = @saved.has_failed
 
 pub fn record(dig: Dig) { @saved.change(it => it.record(dig)) }
 

@@ -39,7 +39,9 @@ button[aria-disabled="true"] { opacity: 0.5 }
 .steps li { margin: 0 }
 .steps b, .steps ::marker { color: var(--lamplight); font-weight: 600 }
 
-.invited { padding: 0.6rem 0.8rem; border-radius: 8px; background: #4a3420 }
+.invited, .unsaved { padding: 0.6rem 0.8rem; border-radius: 8px; background: #4a3420 }
+.unsaved { color: var(--bad) }
+.toast { overflow-wrap: anywhere }
 
 .choice { display: flex; align-items: center; gap: 0.3rem }
 .choice > span { flex: 0 0 3.8rem; color: #c3b092 }

@@ -5,6 +5,7 @@ import ../rules/grid { Cell }
 import ../rules/shaft
 import ../rules/town { Depth }
 import ../words
+import ./saving { SaveWarning }
 import ./sharing { ShareButton }
 
 pub view Drilling(mark: Cell) {
@@ -21,6 +22,7 @@ pub view Drilling(mark: Cell) {
   <div class="controls">
     if game.is_finished {
       <NextTown is_clear={shaft.outcome(game.town, mark) == :clear}/>
+      <SaveWarning/>
     } else {
       <button class="primary" disabled>"Drilling…"</button>
     }

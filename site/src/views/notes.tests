@@ -106,7 +106,22 @@ test "a browser that won't save is reported between rounds, and not during one" 
   wait(1300ms)
   expect tab.count(css(".plan")) == 1 and not tab.has_text(css("body"), "couldn't be saved")
   dig(tab, open_only_on(read_plans(tab), [0, 1])[0])
-  expect tab.has_text(css("body"), "couldn't be saved")
+  expect tab.is_visible("Your field notes couldn't be saved on this device.")
+}
+
+test "a dig that couldn't be saved is saved with the next, and then the warning goes" {
+  tab = open_game()
+  tab.set_storage_full(true)
+  tab.click("4 floors")
+  expect tab.is_visible("Your choices couldn't be saved on this device.")
+  play(tab, 3, [0, 1])
+  expect tab.is_visible("Your field notes couldn't be saved on this device.")
+
+  tab.set_storage_full(false)
+  play(tab, 3, [1, 2])
+  expect tab.count(css(".unsaved")) == 0
+  tab.reload()
+  expect figures(tab) == ["1 of 2 slipped", "0 of 2 slipped", "1 of 2 slipped"]
 }
 
 test "the notes are only erased once the player agrees" {

@@ -45,19 +45,33 @@ pub BrowserCopier is Copier {
   }
 }
 
+data Notice { text: Text, kind: toasts.Kind, duration: Duration }
+
 pub view ShareButton() {
-  <button class="ghost" on.click={await copy_link()}>
+  var notice: Notice? = none
+
+  // A toast with a button goes when its task is stopped, so it can't cover the next town's plans.
+  task show_notice {
+    restart on @notice
+
+    shown = @notice else return
+    _ = await toasts.show_with_button(shown.text, "OK", kind: shown.kind, duration: shown.duration)
+    @notice = none
+  }
+
+  <button class="ghost" on.click={@notice = await copy_link()}>
     <Icon name={icons.link}/>
     "Send this town to a friend"
   </button>
 }
 
-fn copy_link() {
-  invitation = Invitation { address: game.address, pace: game.pace else return }
+fn copy_link() -> Notice {
+  invitation = Invitation { address: game.address, pace: game.pace else panic("there's no round") }
   link = window.location.origin + window.location.pathname + invitation.query()
   if await Copier.put(link) is :copied {
-    toasts.show("A link to town {invitation.address.number} is on your clipboard.", kind: :success)
+    text = "A link to town {invitation.address.number} is on your clipboard."
+    Notice { text, kind: :success, duration: 5s }
   } else {
-    toasts.show("Copy this link: {link}", duration: 30s)
+    Notice { text: "Copy this link: {link}", kind: :info, duration: 30s }
   }
 }

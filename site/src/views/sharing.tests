@@ -52,6 +52,13 @@ test "if the clipboard is refused, the link is shown for long enough to copy by 
   expect tab.is_visible("Copy this link: https://page.test/?town=4821&floors=4&pace=trot")
 }
 
+test "a link that's shown to copy by hand fits on a narrow phone" with Copier = RefusingCopier {} {
+  tab = enter_town(Address { number: 4821, depth: 3 })
+  tab.resize(320, 568)
+  finish_and_share(tab)
+  expect not tab.overflows_horizontally(css(".toast"))
+}
+
 test "a link that's shown to copy by hand doesn't stay up over the next town"
     with Copier = RefusingCopier {} {
   tab = enter_town(Address { number: 4821, depth: 4 })

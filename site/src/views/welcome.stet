@@ -3,6 +3,7 @@ import ../game
 import ../rules/round { Pace }
 import ../rules/town
 import ../settings
+import ./saving { SaveWarning }
 import ./sharing
 
 pub view Welcome() {
@@ -25,6 +26,7 @@ pub view Welcome() {
       <DepthChoice/>
       <PaceChoice/>
     }
+    <SaveWarning/>
   </div>
 }
 

@@ -1,0 +1,10 @@
+// Tells the player, between rounds, if her browser isn't keeping her notes or her choices.
+import ../notebook
+import ../settings
+
+pub view SaveWarning() {
+  if notebook.is_unsaved or settings.is_unsaved {
+    unsaved = if notebook.is_unsaved { "field notes" } else { "choices" }
+    <p class="unsaved" role="alert">"Your {unsaved} couldn't be saved on this device."</p>
+  }
+}
