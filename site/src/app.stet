@@ -6,6 +6,7 @@ import widgets/toasts
 import ./game
 import ./notebook
 import ./rules/round { Round }
+import ./settings
 import ./views/board { Hatching }
 import ./views/chase { Chase }
 import ./views/cutaway { Cutaway }
@@ -25,6 +26,15 @@ with Copier = BrowserCopier {}
 // The notes are only erased once the player agrees, and a dig is only noted as its drill starts.
 claim before notebook.erase() { dialog.confirm returned true }
 claim before notebook.record(_) { Round.drill returned some(_) }
+
+// Nothing else writes to the browser's storage, so there's no way around those two.
+claim never uses Storage.set except [
+  notebook.erase,
+  notebook.record,
+  settings.set_depth,
+  settings.set_pace,
+  settings.set_sound,
+]
 
 view Page() {
   // The notes would distract from a round, and would give its ending away.
