@@ -1,6 +1,6 @@
 // What a shaft meets on its way down.
 import ./grid { Cell }
-import ./town { Town }
+import ./town { Town, joins_true_patch }
 
 pub type Outcome =
   // The shaft met a room on every level.
@@ -42,6 +42,9 @@ pub fn outcome(town: Town, mark: Cell) -> Outcome {
 
   claim (result == :lost) == (town.floors.count(floor => not floor.is_open(mark)) >= 2)
   claim if result is :fooled(level) { town.false_patches[level].any(patch => patch.has(mark)) }
+
+  // A false patch is never called a near miss.
+  claim if result is :close(level) { joins_true_patch(town.floors, level, mark) }
 
   match rock_levels(town, mark) {
     [] => :clear

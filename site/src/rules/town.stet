@@ -32,6 +32,24 @@ spec fn is_false_patch(patch: [Cell], floors: [Floor], left_out: Int) -> Bool {
     })
 }
 
+// With this level left out, open cells lead from the cell to one that's open on every level.
+pub spec fn joins_true_patch(floors: [Floor], left_out: Int, cell: Cell) -> Bool {
+  any way: List<Cell> {
+    is_connected(way)
+      and way.has(cell)
+      and (every step in way { is_open_without(floors, left_out, step) })
+      and (any step in way { floors[left_out].is_open(step) })
+  }
+}
+
+spec fn has_all_false_patches(found: [List<Cell>], floors: [Floor], left_out: Int) -> Bool {
+  every cell: Cell {
+    if is_open_without(floors, left_out, cell) {
+      found.any(patch => patch.has(cell)) or joins_true_patch(floors, left_out, cell)
+    }
+  }
+}
+
 // The landmarks belong to the town and not to a floor, so every plan has the same ones.
 pub type Town {
   pub readonly floors: List<Floor>,
@@ -55,6 +73,8 @@ pub type Town {
   claim every level, found in @false_patches {
     found.size > 0 and every patch in found { is_false_patch(patch, @floors, level) }
   }
+  // No false patch is missing from those.
+  claim every level, found in @false_patches { has_all_false_patches(found, @floors, level) }
   // A landmark goes down through every floor, so it never hides open space.
   claim every landmark in @landmarks {
     every floor in @floors { not floor.is_open(landmark.cell) }
@@ -112,6 +132,7 @@ pub fn Town.false_patches_on(self, levels: [Int]) -> List<List<Cell>> {
 fn false_patches_without(floors: [Floor], left_out: Int) -> List<List<Cell>> {
   require 0 <= left_out < floors.size
   claim every patch in result { is_false_patch(patch, floors, left_out) }
+  claim has_all_false_patches(result, floors, left_out)
 
   patches(overlay_without(floors, left_out))
     .filter(patch => patch.all(cell => not floors[left_out].is_open(cell)))
