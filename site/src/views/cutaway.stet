@@ -49,7 +49,7 @@ view ChasedHen(level: Int) {
 
 view WaitingHen() {
   live bottom = game.town.depth() - 1
-  live column = game.hen_runs[@bottom].last()?.column else 0
+  live column = game.hen_runs[@bottom].last()?.column else panic("a run is never empty")
   live y = section.pavement(@bottom, game.town.depth()) - 15
 
   <g transform="translate({section.column_middle(@column)} {@y}) scale(0.85)">
