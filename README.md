@@ -19,12 +19,30 @@ It's written in Stet, whose pages are experimental. It has only been tried in Ch
     stet prove          # proves the claims
     stet release        # writes the site to site/dist
 
-## An open question
+## Open questions
 
-Should the field notes hold back a verdict that comes only from the mix of depths? The middle is
-half of a town of four floors, and a third of a town of three. So one clear town of three, and two
-of four where every floor slipped, give the middle the longest bar. For now the notes call that "no
-clear pattern", and don't blame the middle.
+1. Should the field notes wait for more evidence? Take a player with no weak part, who forgets one
+   floor at random in each of ten towns. The notes name a weakest part for her about four times in
+   five. A statistical test would stop that, but would take many more digs to say anything.
+2. Should the field notes hold back a verdict that comes only from the mix of depths? The middle is
+   half of a town of four floors, and a third of a town of three. So one clear town of three, and
+   two of four where every floor slipped, give the middle the longest bar. For now the notes call
+   that "no clear pattern", and don't blame the middle.
+3. May the hen's runs add up to a hint? She keeps to open space, so she's seen in the true patch on
+   more floors than in a false one. Of the last plan's rooms, the one whose cells she crossed on the
+   most floors holds the answer in 51% of towns of three floors, where chance is 25%, and in 22% of
+   towns of seven, where it's 14%. The alternative is a hen who stays off the plans.
+4. Is "So close" right for a shaft that's far from the true patch? It's said when one floor was
+   solid, and the others join that cell to the true patch, if only by a street. In 9% of towns of
+   three floors, such a cell is five or more steps away. In the same way, a single sheet is all one
+   patch, so the page says that it "leaves 0 false patches". Other words could be used for both.
+5. Must a false patch be made of rooms? In 145 towns, nearly all of three floors, some floor's false
+   patches all pass through a street, so they can't be taken for a winning place. Refusing those
+   towns would move their links.
+6. Should a town count in the notes if she's had a second look at it? She can give up, and then open
+   its link again. For now her first dig there counts.
+7. Should it be playable by ear? A screen reader is given each plan's rooms, but not its landmarks
+   or streets, nor where the true patch was, and the glance is no longer for it.
 
 ## The rules that it keeps
 
@@ -34,8 +52,10 @@ clear pattern", and don't blame the middle.
    just a wider edge on the true one.
 3. Every plan of a town is shown at the same scale and with the same landmarks.
 4. The hen doesn't give the true patch away. Each hole that she drops through shows one cell that's
-   open on two floors, as their plans do, and it may happen to be in the true patch.
+   open on two floors, as their plans do, and it may happen to be in the true patch. Question 3 says
+   what her runs show together.
 5. A link leads to the same town tomorrow.
+6. A plan is seen whole. It fits the window, and no message lies over it.
 
 Where the brief was silent:
 
@@ -47,6 +67,7 @@ Where the brief was silent:
   The rate has to be higher both floor for floor, as the bars show it, and with each dig counted
   equally. That describes your digs so far, and isn't a statistical test.
 - A dig is noted when the drill starts. A town that you give up, or dig again, isn't noted.
+- If the browser won't save, the game goes on, and the page says so between rounds.
 - The clock stops while the tab is hidden.
 - A town is built from its number and depth, so a change to the builder could move old links. The
   fingerprints in builder.tests then fail, and shouldn't be updated just to pass.
@@ -60,8 +81,8 @@ These cover calls that return, and don't rule out a panic. No proof covers what'
   builder always finds a town that passes is tested, for all 49,995 of them.
 - **A shaft wins exactly when it's open on every floor,** and no landmark stands on a winning cell.
   The floors that are listed as rock are just those that are solid there, in order. One floor is
-  singled out exactly when it alone was solid, and "a false patch" is only said of a real one. That
-  a false patch is never called a near miss is only tested.
+  singled out exactly when it alone was solid, and "a false patch" is only said of a real one. A
+  near miss is only said of a cell that the other floors join to the true patch.
 - **The hen's run on a floor depends only on that floor, the one below and where she landed,** and
   any two floors leave a wrong cell that's open on both. The top floor alone says where she starts.
   She keeps to open space, moves a cell at a time, and lands under her last hole. Her landing place
@@ -70,8 +91,9 @@ These cover calls that return, and don't rule out a panic. No proof covers what'
   depth and pace. A glance starts with all of its time, and ends when that's up or you move on. The
   mark can't change once the drill has started. Measuring the time is only tested.
 - **A second dig in a town doesn't change the journal,** and a first one is added to its end. The
-  page only notes a dig as a drill starts, and only erases the notes after a yes. That the dig has
-  the right town and floors, and is saved, is only tested.
+  page only notes a dig as a drill starts, and only erases the notes after a yes. Nothing else
+  writes to the browser's storage, but for the three choices. That the dig has the right town and
+  floors, and is saved beside the earlier ones, is only tested.
 - **The notes' figures are the journal's true counts,** by part, by floor and of clear digs, and a
   percentage is within half a point. Early, middle and late are as described above.
 - **A weakest part is named exactly when the rule above says so.** Its bar is never shorter than
@@ -89,18 +111,22 @@ The proofs about when the page notes, erases or copies rest on Stet's experiment
 - Rule 4, beyond the proof. In 1,000 towns of each depth, tests compare how often the hen crosses
   the true patch, or stops in it or in its row or column, with the same for the false patches. They
   fail if she favors it by a third, or goes there a quarter as often, and would miss a slighter or
-  a different hint. Page tests follow her on the plans and in the cutaway, where she also waits.
+  a different hint, such as the one in question 3. Page tests follow her on the plans and in the
+  cutaway, where she also waits.
 - Rule 5. A fingerprint for each depth pins the landmarks, rooms and streets of all 49,995 towns.
   Page tests open a few old links, and check that the browser builds the same towns.
+- Rule 6. A test measures the board at each stage in 74 windows, the smallest being 320 by 450 and
+  568 by 280. Another presses each button after a round, and looks for anything on top of the next
+  plan.
 - All that's drawn and said. The page tests play by reading the plans out of the SVG, and check the
   stack, the false patches, the cutaway, the drill's log and the notes against them, mostly in towns
   of three floors and of seven.
-- Telling a false patch from a near miss, and the false patches of any pile of sheets. These are
-  compared with a plain model, in a sample of towns.
+- The false patches of any pile of sheets. These and the verdicts are compared with a plain model,
+  in a sample of towns.
 - That streets join all of a floor's rooms, in a sample of towns, and that the hen finds a way down
   in every town.
 - That the link is shown to copy by hand if the clipboard refuses. The refusal is a fake one.
-- Saved choices, the keyboard, two tabs at once, and the layout at four sizes of window.
+- Saved choices, storage that's full, the keyboard, and two tabs at once.
 
 Nobody has listened to the sounds or tried a screen reader. A test only checks that the browser
 accepts the sounds of a round.
