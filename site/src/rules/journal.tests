@@ -1,4 +1,4 @@
-import ./sketch { journal_of }
+import ./sketch { alike, journal_of }
 
 fn parts(depth: Depth) -> Text {
   List.filled_by(depth, level => part_of(level, depth).name[..1]).join("")
@@ -38,6 +38,24 @@ test "no part is blamed for a tie, or for a slip or two" {
   expect journal_of([(3, [2]), (3, [2])]).pattern() == :unclear
   expect journal_of([(3, [2]), (3, [2]), (3, [2])]).pattern() == :weakest(:late)
   expect journal_of([(3, [0, 2]), (3, [0, 2]), (3, [0, 2])]).pattern() == :unclear
+}
+
+test "slips that pass a fair share by exactly twice its square root aren't enough" {
+  expect journal_of(alike(3, 3, [0])).pattern() == :unclear
+  expect journal_of(alike(4, 3, [0])).pattern() == :weakest(:early)
+}
+
+test "six late slips in ten could be chance, but seven are named" {
+  expect journal_of(alike(6, 6, [5]) + alike(2, 6, [0]) + alike(2, 6, [2])).pattern() == :unclear
+  expect journal_of(alike(7, 6, [5]) + alike(2, 6, [0]) + alike(1, 6, [2])).pattern()
+    == :weakest(:late)
+}
+
+test "a clear dig adds nothing to a fair share, and one where every floor slipped does" {
+  late = alike(3, 4, [3])
+  expect journal_of(late).pattern() == :weakest(:late)
+  expect journal_of(late + alike(5, 7, [])).pattern() == :weakest(:late)
+  expect journal_of(late + alike(5, 7, []) + alike(1, 5, [0, 1, 2, 3, 4])).pattern() == :unclear
 }
 
 test "a second dig in a town isn't counted, but its number at another depth is another town" {

@@ -45,3 +45,8 @@ pub fn journal_of(digs: [(Depth, List<Int>)]) -> Journal {
 
   journal
 }
+
+// This many digs in towns of one depth, in each of which the same levels slipped.
+pub fn alike(count: Size, depth: Depth, slipped_levels: [Int]) -> List<(Depth, List<Int>)> {
+  List.filled(count, (depth, slipped_levels))
+}

@@ -3,7 +3,7 @@ import test_tabs { BrowserTab, css, role, wait }
 import ../playing { attribute, dig, mark, open_game, open_only_on, read_plans }
 import ../rules/builder { Address }
 import ../rules/journal { Dig, Journal }
-import ../rules/sketch { journal_of }
+import ../rules/sketch { alike, journal_of }
 import ../rules/town { Depth }
 
 with test_tabs
@@ -67,6 +67,18 @@ test "the words and the red bar name the part that slips" {
   tab = open_with_digs([(7, [level]), (7, [level]), (7, [level])])
   expect tab.has_text(css(".pattern"), "{name} floors slip most often.")
   expect tab.texts(css(".weakest b")) == [name]
+}
+
+test "saved notes that could be chance mark no bar, until another dig tips them" {
+  tab = open_with_digs(alike(3, 3, [0]))
+  expect tab.has_text(css(".pattern"), "There's no clear pattern yet.")
+  expect tab.count(css(".weakest")) == 0
+  expect figures(tab) == ["3 of 3 slipped", "0 of 3 slipped", "0 of 3 slipped"]
+
+  play(tab, 3, [1, 2])
+  expect tab.has_text(css(".pattern"), "Early floors slip most often.")
+  expect tab.texts(css(".weakest b")) == ["Early"]
+  expect figures(tab) == ["4 of 4 slipped", "0 of 4 slipped", "0 of 4 slipped"]
 }
 
 test "the notes are hidden while drilling, and a reload then doesn't lose the dig" {
