@@ -163,8 +163,29 @@ spec fn is_worst_dig_for_dig(digs: [Dig], part: Part) -> Bool {
   }
 }
 
+// The slips that a part would get if a dig's were spread evenly over the floors. It's in 420ths of
+// a slip, since every depth divides 420.
+spec fn fair_420ths(dig: Dig, part: Part) -> Int {
+  levels = range_list(0, dig.address.depth)
+  420 / dig.address.depth * levels.count(level => dig.slipped_levels.has(level))
+    * levels.count(level => is_in(part, level, dig.address.depth))
+}
+
+claim every depth: Depth { 420 % depth == 0 }
+
+// The part's slips pass its fair share by more than twice the square root of that share. Both sides
+// are squared, so that nothing is rounded.
+spec fn is_beyond_chance(digs: [Dig], part: Part) -> Bool {
+  fair = digs.sum(dig => fair_420ths(dig, part))
+  excess = 420 * slipped_in(digs, part) - fair
+  excess > 0 and excess * excess > 4 * 420 * fair
+}
+
 spec fn is_to_blame(digs: [Dig], part: Part) -> Bool {
-  slipped_in(digs, part) >= 3 and has_highest_rate(digs, part) and is_worst_dig_for_dig(digs, part)
+  slipped_in(digs, part) >= 3
+    and has_highest_rate(digs, part)
+    and is_worst_dig_for_dig(digs, part)
+    and is_beyond_chance(digs, part)
 }
 
 pub fn Journal.pattern(self) -> Pattern {

@@ -58,6 +58,39 @@ test "a clear dig adds nothing to a fair share, and one where every floor slippe
   expect journal_of(late + alike(5, 7, []) + alike(1, 5, [0, 1, 2, 3, 4])).pattern() == :unclear
 }
 
+fn factorial(n: Int) -> Int {
+  if n == 0 { 1 } else { n * factorial(n - 1) }
+}
+
+// A player with no weak part forgets one floor at random in each of ten towns. This counts every
+// way that could go, and gives how often a part is named. README.md quotes these figures.
+fn percent_wrongly_blamed(depth: Depth) -> Int {
+  at_each_end = if depth >= 5 { 2 } else { 1 }
+  var blamed = 0
+  for early in 0..=10 {
+    for late in 0..=10 - early {
+      middle = 10 - early - late
+      digs = alike(early, depth, [0])
+        + alike(middle, depth, [depth / 2])
+        + alike(late, depth, [depth - 1])
+      if journal_of(digs).pattern() is not :weakest(_) { continue }
+      orders = factorial(10) / (factorial(early) * factorial(middle) * factorial(late))
+      blamed += orders * at_each_end.pow(early + late) * (depth - 2 * at_each_end).pow(middle)
+    }
+  }
+
+  ways = Int(depth).pow(10)
+  (100 * blamed + ways / 2) / ways
+}
+
+test percent_wrongly_blamed {
+  3 => 6
+  4 => 4
+  5 => 4
+  6 => 6
+  7 => 2
+}
+
 test "a second dig in a town isn't counted, but its number at another depth is another town" {
   var journal = journal_of([(3, [1])])
   journal.record(Dig { address: Address { number: 1000, depth: 3 }, slipped_levels: [] })
