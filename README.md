@@ -56,21 +56,40 @@ It's written in Stet, whose pages are experimental. It has only been tried in Ch
    what her runs show together.
 5. A link leads to the same town tomorrow.
 6. A plan is seen whole. It fits the window, and no message lies over it.
+7. The notes never name a part whose slips are within twice the square root of its fair share.
 
 Where the brief was silent:
 
 - A street is open space, but a shaft that wins never goes through one.
 - The drill goes on to the bottom after it meets rock, so that every floor gets a verdict. A floor
   has *slipped* if the shaft met rock on it.
-- The first and last floors are early and late, or the first and last two in a town of five or
-  more. The notes name a weakest part once it has three slips, and a higher rate than the others.
-  The rate has to be higher both floor for floor, as the bars show it, and with each dig counted
-  equally. That describes your digs so far, and isn't a statistical test.
 - A dig is noted when the drill starts. A town that you give up, or dig again, isn't noted.
 - If the browser won't save, the game goes on, and the page says so between rounds.
 - The clock stops while the tab is hidden.
 - A town is built from its number and depth, so a change to the builder could move old links. The
   fingerprints in builder.tests then fail, and shouldn't be updated just to pass.
+
+### When the notes name a weakest part
+
+The first and last floors are early and late, or the first and last two in a town of five or more.
+A part is named, and its bar marked, when all of these hold:
+
+- It has at least three slips.
+- Its rate is higher than the others', both floor for floor, as the bars show it, and with each dig
+  counted equally. So a verdict that comes only from the mix of depths is held back.
+- Its slips pass its *fair share* by more than twice the square root of that share. Its fair share
+  of a dig is the number of floors that slipped, times the part's floors, divided by the town's
+  floors, and that's added up over all noted digs. Exactly twice isn't enough, and nothing is
+  rounded.
+
+Otherwise, once any floor has slipped, the notes say that there's no clear pattern yet. Only the
+digs are saved, so old notes are judged by the same rule.
+
+The rule can be wrong both ways. Take a player with no weak part, who forgets one floor at random in
+each of ten towns. After the tenth she's still told of a weakest part 6 times in 100 if the towns
+have three or six floors, 4 times if they have four or five, and twice if they have seven. She's
+likelier than that to see one come and go on the way. And a real weakness can take twenty digs or
+more to show.
 
 ## What's proved
 
@@ -96,8 +115,8 @@ These cover calls that return, and don't rule out a panic. No proof covers what'
   floors, and is saved beside the earlier ones, is only tested.
 - **The notes' figures are the journal's true counts,** by part, by floor and of clear digs, and a
   percentage is within half a point. Early, middle and late are as described above.
-- **A weakest part is named exactly when the rule above says so.** Its bar is never shorter than
-  another's, and no part is named if each dig slipped on every floor or on none.
+- **A weakest part is named exactly when the rule above says so,** which keeps rule 7. Its bar is
+  never shorter than another's, and no part is named if each dig slipped on every floor or on none.
 - **A link's number, depth and pace read back as they were written.** Joining them into a link, and
   taking that apart, are only tested.
 - **A link only counts as copied if the browser said so.** What the page says then is only tested.
@@ -123,6 +142,8 @@ The proofs about when the page notes, erases or copies rest on Stet's experiment
   of three floors and of seven.
 - The false patches of any pile of sheets. These and the verdicts are compared with a plain model,
   in a sample of towns.
+- How often a player with no weak part is told of one. A test counts every way that her ten digs can
+  go, at each depth. The fair share is also compared with a plain model that takes the square root.
 - That streets join all of a floor's rooms, in a sample of towns, and that the hen finds a way down
   in every town.
 - That the link is shown to copy by hand if the clipboard refuses. The refusal is a fake one.

@@ -212,7 +212,27 @@ fn Journal.is_weakest(self, part: Part) -> Bool {
     other => other == part
       or (tally.is_worse_than(@part_tally(other)) and share > @sixths_slipped(other))
   )
-  is_worst and tally.slipped >= fewest_telling_slips
+  is_worst and tally.slipped >= fewest_telling_slips and @is_beyond_chance(part)
+}
+
+fn Journal.is_beyond_chance(self, part: Part) -> Bool {
+  claim result == is_beyond_chance(@digs, part)
+
+  fair = @digs.sum(dig => dig.fair_420ths(part))
+  excess = 420 * @part_tally(part).slipped - fair
+  excess > 0 and excess * excess > 4 * 420 * fair
+}
+
+fn Dig.fair_420ths(self, part: Part) -> Int {
+  claim result == fair_420ths(self, part)
+
+  var slipped = 0, in_part = 0
+  for level in 0..@address.depth {
+    if @slipped_levels.has(level) { slipped += 1 }
+    if part_of(level, @address.depth) == part { in_part += 1 }
+  }
+
+  420 / @address.depth * slipped * in_part
 }
 
 fn Journal.sixths_slipped(self, part: Part) -> Int {

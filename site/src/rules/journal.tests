@@ -19,25 +19,35 @@ test "slips are counted by part, and by level" {
   expect journal.part_tally(:late) == Tally { slipped: 1, seen: 6 }
   expect journal.level_tally(2, 7) == Tally { slipped: 1, seen: 2 }
   expect journal.clear_count(7) == 1 and journal.clear_count(3) == 0
-  expect journal.pattern() == :weakest(:middle)
+  expect journal.pattern() == :unclear
 }
 
 test "the middle isn't blamed just for having more floors" {
-  expect journal_of([(4, [0, 1]), (4, [0, 2]), (4, [0, 1, 2])]).pattern() == :weakest(:early)
+  digs = alike(5, 4, [0, 1]) + alike(5, 4, [0, 2]) + alike(5, 4, [0, 1, 2])
+  expect journal_of(digs).pattern() == :weakest(:early)
 }
 
 test "the middle isn't blamed for bad digs in towns that have more of it" {
   expect journal_of([(3, []), (4, [0, 1, 2, 3]), (4, [0, 1, 2, 3])]).pattern() == :unclear
   expect journal_of([(3, []), (4, [0, 1, 3]), (4, [0, 1, 2, 3])]).pattern() == :unclear
-  expect journal_of([(3, []), (4, [1, 2]), (4, [0, 1, 2, 3])]).pattern() == :weakest(:middle)
+  expect journal_of(alike(13, 3, []) + alike(13, 4, [1, 2]) + alike(13, 4, [0, 1, 2, 3])).pattern()
+    == :weakest(:middle)
+
+  // The middle has the longest bar and is beyond chance, but dig for dig it ties with early floors.
+  mixed = journal_of(alike(13, 3, [0]) + alike(13, 4, [1, 2]))
+  expect mixed.is_beyond_chance(:middle) and mixed.pattern() == :unclear
 }
 
 test "no part is blamed for a tie, or for a slip or two" {
   expect journal_of([]).pattern() == :no_digs
   expect journal_of([(5, [])]).pattern() == :no_slips
   expect journal_of([(3, [2]), (3, [2])]).pattern() == :unclear
-  expect journal_of([(3, [2]), (3, [2]), (3, [2])]).pattern() == :weakest(:late)
   expect journal_of([(3, [0, 2]), (3, [0, 2]), (3, [0, 2])]).pattern() == :unclear
+
+  // Late floors are beyond chance in all of these.
+  expect journal_of(alike(2, 4, [3])).pattern() == :unclear
+  expect journal_of(alike(3, 4, [3])).pattern() == :weakest(:late)
+  expect journal_of(alike(25, 3, [0, 2])).pattern() == :unclear
 }
 
 test "slips that pass a fair share by exactly twice its square root aren't enough" {
@@ -56,6 +66,33 @@ test "a clear dig adds nothing to a fair share, and one where every floor slippe
   expect journal_of(late).pattern() == :weakest(:late)
   expect journal_of(late + alike(5, 7, [])).pattern() == :weakest(:late)
   expect journal_of(late + alike(5, 7, []) + alike(1, 5, [0, 1, 2, 3, 4])).pattern() == :unclear
+}
+
+// Some digs that all went the same way. Each bit says whether a level slipped.
+data Run { count: Int where 1 <= it <= 12, depth: Depth, bits: u8 }
+type Runs = List<Run> where it.size <= 6
+
+// The code and its claim both work in 420ths, and both square the rule. This does neither.
+test "a plain model agrees on what's beyond chance, and nothing else is named" (runs: Runs) {
+  digs = runs.flat_map(run => {
+    levels = List.filled_by(run.depth, level => level)
+    alike(run.count, run.depth, levels.filter(level => (run.bits >> level) & 1 == 1))
+  })
+
+  journal = journal_of(digs)
+  for part in Part.all {
+    var slips = 0.0, share = 0.0
+    for (depth, slipped) in digs {
+      letters = parts(depth).bytes
+      slips += F64(slipped.count(level => letters[level] == part.name[0]))
+      share += F64(slipped.size * letters.count(letter => letter == part.name[0])) / F64(depth)
+    }
+
+    // Sums this small that aren't level differ by far more than a float's error.
+    is_beyond = slips - share > 2.0 * share.sqrt() + 1e-10
+    expect journal.is_beyond_chance(part) == is_beyond
+    expect is_beyond or journal.pattern() != :weakest(part)
+  }
 }
 
 fn factorial(n: Int) -> Int {

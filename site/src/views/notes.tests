@@ -26,16 +26,19 @@ test "the notes add up the floors that slipped, name the weakest part, and outla
   play(tab, 3, [0, 2])
   play(tab, 3, [1, 2])
   play(tab, 4, [0, 1, 3])
-  expect tab.has_text(css(".pattern"), "no clear pattern")
-  play(tab, 5, [0, 1, 3, 4])
+  for _ in 0..3 {
+    expect tab.has_text(css(".pattern"), "no clear pattern")
+    play(tab, 5, [0, 1, 3, 4])
+  }
+
   tab.reload()
 
   expect tab.has_text(css(".pattern"), "Middle floors slip most often")
-  expect figures(tab) == ["1 of 6 slipped", "3 of 6 slipped", "0 of 6 slipped"]
+  expect figures(tab) == ["1 of 10 slipped", "5 of 8 slipped", "0 of 10 slipped"]
   expect tab.texts(css(".weakest b")) == ["Middle"]
-  expect attribute(tab, ".part-early .bar span", "style").contains("17%")
+  expect attribute(tab, ".part-early .bar span", "style").contains(" 10%")
   expect tab.texts(css(".core figcaption span"))
-    == ["1 of 3 clear", "0 of 1 clear", "0 of 1 clear", "not dug", "not dug"]
+    == ["1 of 3 clear", "0 of 1 clear", "0 of 3 clear", "not dug", "not dug"]
   expect tab.texts(css(".core-3 li")) == ["33%", "33%", "0%"]
   expect tab.texts(css(".core-4 li")) == ["0%", "0%", "100%", "0%"]
 }
@@ -64,7 +67,7 @@ test "every figure is right for the deepest towns" {
 
 test "the words and the red bar name the part that slips" {
   (level, name) = each((1, "Early"), (4, "Middle"), (5, "Late"))
-  tab = open_with_digs([(7, [level]), (7, [level]), (7, [level])])
+  tab = open_with_digs(alike(6, 7, [level]))
   expect tab.has_text(css(".pattern"), "{name} floors slip most often.")
   expect tab.texts(css(".weakest b")) == [name]
 }
