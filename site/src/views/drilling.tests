@@ -16,6 +16,13 @@ fn after_the_chase() -> (BrowserTab, List<List<Cell>>) {
   (tab, read_plans(tab))
 }
 
+fn after_a_dig(address: Address, square: Str) -> BrowserTab {
+  tab = enter_town(address)
+  _ = read_plans(tab)
+  dig(tab, at(square))
+  tab
+}
+
 fn false_patches_without(plans: [List<Cell>], forgotten: Int) -> List<List<Cell>> {
   kept = plans[..forgotten] + plans[forgotten + 1..]
   imagined = patches(kept[0].filter(cell => kept.all(plan => plan.has(cell))))
@@ -118,6 +125,35 @@ test "a shaft just beside the true patch is close, and the log says what it met"
   dig(tab, at("G8"))
   expect heading(tab) == "So close" and tab.has_text(css(".story"), "Only floor 3 was solid")
   expect tab.texts(css(".finding")) == ["the bakery", "a street", "solid rock"]
+}
+
+// Its true patch is K8, L8, K9 and L9.
+const long_street_town = Address { number: 4540, depth: 3 }
+
+test "a shaft that one floor stopped is only close if it touches the true patch" {
+  (square, expected) = each(
+    ("A12", "Floor 2 slipped"),
+    ("I10", "Floor 2 slipped"),
+    ("J9", "So close"),
+    ("J10", "So close"),
+  )
+
+  tab = after_a_dig(long_street_town, square)
+  expect heading(tab) == expected
+  expect tab.texts(css(".story p"))
+    == ["Only floor 2 was solid there, and the rest were open. The true patch is lit in gold."]
+  expect tab.count(css(".mistake")) == 0
+  expect tab.texts(css(".core-3 li")) == ["0%", "100%", "0%"]
+}
+
+test "touching the true patch doesn't make a false patch or solid rock close" {
+  (square, expected, sentence) = each(
+    ("J7", "Floor 1 slipped", "You dug into a false patch"),
+    ("K7", "Solid rock", "The shaft met rock on floors 1 and 3."),
+  )
+
+  tab = after_a_dig(long_street_town, square)
+  expect heading(tab) == expected and tab.has_text(css(".story p"), sentence)
 }
 
 test "the next town keeps the pace, and is no deeper than seven floors" {
