@@ -26,6 +26,13 @@ pub fn rock_levels(town: Town, mark: Cell) -> List<Int> {
   levels
 }
 
+// The cell is in the true patch, or meets it at a side or a corner.
+spec fn touches_true_patch(town: Town, mark: Cell) -> Bool {
+  any cell in town.true_patch {
+    -1 <= cell.column - mark.column <= 1 and -1 <= cell.row - mark.row <= 1
+  }
+}
+
 pub fn outcome(town: Town, mark: Cell) -> Outcome {
   claim (result == :clear) == town.true_patch.has(mark)
 
@@ -45,6 +52,9 @@ pub fn outcome(town: Town, mark: Cell) -> Outcome {
 
   // A false patch is never called a near miss.
   claim if result is :close(level) { joins_true_patch(town.floors, level, mark) }
+
+  // Nobody is told that she was close unless she was.
+  claim if result is :close(_) { touches_true_patch(town, mark) }
 
   match rock_levels(town, mark) {
     [] => :clear
