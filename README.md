@@ -57,12 +57,16 @@ It's written in Stet, whose pages are experimental. It has only been tried in Ch
 5. A link leads to the same town tomorrow.
 6. A plan is seen whole. It fits the window, and no message lies over it.
 7. The notes never name a part whose slips are within twice the square root of its fair share.
+8. "So close" is only said of a square that touches the true patch, at a side or a corner.
 
 Where the brief was silent:
 
 - A street is open space, but a shaft that wins never goes through one.
 - The drill goes on to the bottom after it meets rock, so that every floor gets a verdict. A floor
   has *slipped* if the shaft met rock on it.
+- If just one floor was solid, the verdict is "So close" for a square that touches the true patch
+  and isn't in a false one. Anywhere else it's "Floor N slipped", and the sentence under that only
+  speaks of a false patch if the shaft was in one.
 - A dig is noted when the drill starts. A town that you give up, or dig again, isn't noted.
 - If the browser won't save, the game goes on, and the page says so between rounds.
 - The clock stops while the tab is hidden.
@@ -100,8 +104,9 @@ These cover calls that return, and don't rule out a panic. No proof covers what'
   builder always finds a town that passes is tested, for all 49,995 of them.
 - **A shaft wins exactly when it's open on every floor,** and no landmark stands on a winning cell.
   The floors that are listed as rock are just those that are solid there, in order. One floor is
-  singled out exactly when it alone was solid, and "a false patch" is only said of a real one. A
-  near miss is only said of a cell that the other floors join to the true patch.
+  singled out exactly when it alone was solid, and "a false patch" is only said of a real one. Such
+  a miss counts as close exactly when the other floors join it to the true patch and it touches that
+  patch (rule 8). That each verdict gets the right words is only tested.
 - **The hen's run on a floor depends only on that floor, the one below and where she landed,** and
   any two floors leave a wrong cell that's open on both. The top floor alone says where she starts.
   She keeps to open space, moves a cell at a time, and lands under her last hole. Her landing place

@@ -15,6 +15,11 @@ pub fn are_neighbors(a: Cell, b: Cell) -> Bool {
   (a.column - b.column).abs() + (a.row - b.row).abs() == 1
 }
 
+// Cells touch if they meet at a side or a corner.
+pub fn are_touching(a: Cell, b: Cell) -> Bool {
+  max((a.column - b.column).abs(), (a.row - b.row).abs()) == 1
+}
+
 // The cell's place in reading order.
 pub fn Cell.index(self) -> Int { @row * size + @column }
 

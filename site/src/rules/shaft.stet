@@ -1,5 +1,5 @@
 // What a shaft meets on its way down.
-import ./grid { Cell }
+import ./grid { Cell, are_touching }
 import ./town { Town, joins_true_patch }
 
 pub type Outcome =
@@ -7,8 +7,10 @@ pub type Outcome =
   | clear
   // It went down the false patch that appears when this level is forgotten.
   | fooled(level: Int)
-  // Only this level stopped it, but it wasn't in a false patch.
+  // Only this level stopped it, and it touched the true patch without being in a false one.
   | close(level: Int)
+  // Only this level stopped it, but it was neither in a false patch nor next to the true one.
+  | wide(level: Int)
   // It met rock on several levels.
   | lost
 
@@ -43,23 +45,25 @@ pub fn outcome(town: Town, mark: Cell) -> Outcome {
   }
 
   // A floor is only singled out if it's the one floor that was solid there.
-  claim if result is :fooled(blamed) | :close(blamed) {
+  claim if result is :fooled(blamed) | :close(blamed) | :wide(blamed) {
     every level, floor in town.floors { floor.is_open(mark) == (level != blamed) }
   }
 
   claim (result == :lost) == (town.floors.count(floor => not floor.is_open(mark)) >= 2)
   claim if result is :fooled(level) { town.false_patches[level].any(patch => patch.has(mark)) }
 
-  // A false patch is never called a near miss.
-  claim if result is :close(level) { joins_true_patch(town.floors, level, mark) }
+  // A false patch is never called anything else.
+  claim if result is :close(level) | :wide(level) { joins_true_patch(town.floors, level, mark) }
 
-  // Nobody is told that she was close unless she was.
+  // It's touching the true patch that makes a miss a near one.
   claim if result is :close(_) { touches_true_patch(town, mark) }
+  claim if result is :wide(_) { not touches_true_patch(town, mark) }
 
   match rock_levels(town, mark) {
     [] => :clear
     [level] if town.false_patches[level].any(patch => patch.has(mark)) => :fooled(level)
-    [level] => :close(level)
+    [level] if town.true_patch.any(cell => are_touching(cell, mark)) => :close(level)
+    [level] => :wide(level)
     else => :lost
   }
 }

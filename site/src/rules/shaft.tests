@@ -21,6 +21,14 @@ test "a shaft that clips one wall beside the true patch is close" {
   expect outcome(small_town(), at("C1")) == :close(0)
 }
 
+test "a shaft that a street joins to the true patch is close at its corner, and wide beyond" {
+  floors =
+    ["oo....o.o", "ooo.+...o\n..+\n..+", "ooo.o.o..\n..+\n..+"].map(drawing => drawn_floor(drawing))
+  town = Town.of(floors, []) else panic("it was refused")
+  expect outcome(town, at("C2")) == :close(0)
+  expect outcome(town, at("C3")) == :wide(0)
+}
+
 test "a shaft that meets rock more than once is lost" {
   expect outcome(small_town(), at("A2")) == :lost
   expect rock_levels(small_town(), at("A2")) == [0, 1]
@@ -79,11 +87,16 @@ test "a plain model agrees on the true patch, and on the verdict at every cell" 
       .flat_map(patch => patch)
   })
 
+  around = [(-1, -1), (0, -1), (1, -1), (-1, 0), (1, 0), (-1, 1), (0, 1), (1, 1)]
+  near_cells =
+    town.true_patch.flat_map(cell => around.filter_map(((right, down)) => cell.step(right, down)))
+
   expect false_cells.all(cells => not cells.is_empty())
   for cell in grid.all_cells() {
     expected: Outcome = match levels.filter(level => not is_dug_out(town.floors[level], cell)) {
       [] => :clear
-      [level] => if false_cells[level].has(cell) { :fooled(level) } else { :close(level) }
+      [level] if false_cells[level].has(cell) => :fooled(level)
+      [level] => if near_cells.has(cell) { :close(level) } else { :wide(level) }
       else => :lost
     }
 

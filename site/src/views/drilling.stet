@@ -38,7 +38,9 @@ pub view Drilling(mark: Cell) {
 }
 
 view Verdict(mark: Cell) {
-  match shaft.outcome(game.town, mark) {
+  live outcome = shaft.outcome(game.town, mark)
+
+  match @outcome {
     :clear => {
       <h2 class="good">"Fresh air!"</h2>
       <p>"Your shaft met a room on all {game.town.depth()} floors, and up flew the hen."</p>
@@ -49,8 +51,10 @@ view Verdict(mark: Cell) {
         "You dug into a false patch, which is open on every floor but that one. The true patch is lit in gold."
       </p>
     }
-    :close(level) => {
-      <h2 class="bad">"So close"</h2>
+    :close(level) | :wide(level) => {
+      <h2 class="bad">
+        if @outcome is :close(_) { "So close" } else { "Floor {level + 1} slipped" }
+      </h2>
       <p>
         "Only floor {level + 1} was solid there, and the rest were open. The true patch is lit in gold."
       </p>
