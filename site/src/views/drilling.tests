@@ -156,6 +156,24 @@ test "touching the true patch doesn't make a false patch or solid rock close" {
   expect heading(tab) == expected and tab.has_text(css(".story p"), sentence)
 }
 
+fn hint(tab: BrowserTab) -> Text { tab.texts(css(".hint")).join("|") }
+
+test "one sheet is said to be alone, and two have their false patches counted" {
+  tab = after_a_dig(long_street_town, "A12")
+  tab.click("Stack floor 1")
+  expect hint(tab) == "That leaves 2 false patches, in red."
+  tab.click("Stack floor 2")
+  expect hint(tab) == "That's floor 3 alone."
+}
+
+test "several sheets with no false patch are said to join the true one" {
+  tab = after_a_dig(Address { number: 8601, depth: 4 }, "A1")
+  tab.click("Stack floor 1")
+  tab.click("Stack floor 2")
+  expect filled_cells(tab, ".false-patches .fill").is_empty()
+  expect hint(tab) == "What's still open all joins the true patch."
+}
+
 test "the next town keeps the pace, and is no deeper than seven floors" {
   depth = each(6, 7)
   tab = open_game("/?town=4821&floors={depth}&pace=sprint")
