@@ -7,6 +7,7 @@ import ../rules/builder { Address }
 import ../rules/grid { Cell }
 import ../rules/patch { patches }
 import ../rules/sketch { at }
+import ../rules/town { Depth }
 
 with test_tabs
 
@@ -172,6 +173,35 @@ test "several sheets with no false patch are said to join the true one" {
   tab.click("Stack floor 2")
   expect filled_cells(tab, ".false-patches .fill").is_empty()
   expect hint(tab) == "What's still open all joins the true patch."
+}
+
+test "the hint is true of what's drawn, for every pile of sheets at every depth" {
+  set_time_limit(2m)
+  depth: Depth = each(3, 4, 5, 6, 7)
+  tab = enter_town(Address { number: 8601, depth })
+  plans = read_plans(tab)
+  dig(tab, plans[0][0])
+
+  levels = List.filled_by(depth, level => level)
+  for pile in 0..Int(2).pow(depth) {
+    ticked = levels.filter(level => (pile >> level) & 1 == 1)
+    for level in levels {
+      box = "Stack floor {level + 1}"
+      if tab.is_checked(box) != ticked.has(level) { tab.click(box) }
+    }
+
+    open = grid.all_cells().filter(cell => ticked.all(level => plans[level].has(cell)))
+    red_count = patches(filled_cells(tab, ".false-patches .fill")).size
+    expect red_count == patches(open).size - 1
+    expect hint(tab) == match (ticked, red_count) {
+      _ if ticked == levels => "Untick a floor to lift its sheet."
+      ([], _) => "Tick a floor to see its plan."
+      ([level], _) => "That's floor {level + 1} alone."
+      (_, 0) => "What's still open all joins the true patch."
+      (_, 1) => "That leaves 1 false patch, in red."
+      else => "That leaves {red_count} false patches, in red."
+    }
+  }
 }
 
 test "the next town keeps the pace, and is no deeper than seven floors" {
