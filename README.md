@@ -67,6 +67,8 @@ Where the brief was silent:
 - If just one floor was solid, the verdict is "So close" for a square that touches the true patch
   and isn't in a false one. Anywhere else it's "Floor N slipped", and the sentence under that only
   speaks of a false patch if the shaft was in one.
+- The hint under the log only counts false patches if some are red. With one floor ticked it says
+  that's the floor alone, and with several that leave none, that what's open joins the true patch.
 - A dig is noted when the drill starts. A town that you give up, or dig again, isn't noted.
 - If the browser won't save, the game goes on, and the page says so between rounds.
 - The clock stops while the tab is hidden.
@@ -144,7 +146,7 @@ The proofs about when the page notes, erases or copies rest on Stet's experiment
   plan.
 - All that's drawn and said. The page tests play by reading the plans out of the SVG, and check the
   stack, the false patches, the cutaway, the drill's log and the notes against them, mostly in towns
-  of three floors and of seven.
+  of three floors and of seven. The hint is checked for every pile of sheets in a town of each depth.
 - The false patches of any pile of sheets. These and the verdicts are compared with a plain model,
   in a sample of towns.
 - How often a player with no weak part is told of one. A test counts every way that her ten digs can

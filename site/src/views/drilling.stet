@@ -101,6 +101,10 @@ view StackHint() {
       "Untick a floor to lift its sheet."
     } else if game.stacked.is_empty() {
       "Tick a floor to see its plan."
+    } else if game.stacked is [level] {
+      "That's floor {level + 1} alone."
+    } else if @false_count == 0 {
+      "What's still open all joins the true patch."
     } else {
       "That leaves {@false_count.with_noun("false patch", "false patches")}, in red."
     }
