@@ -19,41 +19,18 @@ It's written in Stet, whose pages are experimental. It has only been tried in Ch
     stet prove          # proves the claims
     stet release        # writes the site to site/dist
 
-## Open questions
-
-1. Should the field notes wait for more evidence? Take a player with no weak part, who forgets one
-   floor at random in each of ten towns. The notes name a weakest part for her about four times in
-   five. A statistical test would stop that, but would take many more digs to say anything.
-2. Should the field notes hold back a verdict that comes only from the mix of depths? The middle is
-   half of a town of four floors, and a third of a town of three. So one clear town of three, and
-   two of four where every floor slipped, give the middle the longest bar. For now the notes call
-   that "no clear pattern", and don't blame the middle.
-3. May the hen's runs add up to a hint? She keeps to open space, so she's seen in the true patch on
-   more floors than in a false one. Of the last plan's rooms, the one whose cells she crossed on the
-   most floors holds the answer in 51% of towns of three floors, where chance is 25%, and in 22% of
-   towns of seven, where it's 14%. The alternative is a hen who stays off the plans.
-4. Is "So close" right for a shaft that's far from the true patch? It's said when one floor was
-   solid, and the others join that cell to the true patch, if only by a street. In 9% of towns of
-   three floors, such a cell is five or more steps away. In the same way, a single sheet is all one
-   patch, so the page says that it "leaves 0 false patches". Other words could be used for both.
-5. Must a false patch be made of rooms? In 145 towns, nearly all of three floors, some floor's false
-   patches all pass through a street, so they can't be taken for a winning place. Refusing those
-   towns would move their links.
-6. Should a town count in the notes if she's had a second look at it? She can give up, and then open
-   its link again. For now her first dig there counts.
-7. Should it be playable by ear? A screen reader is given each plan's rooms, but not its landmarks
-   or streets, nor where the true patch was, and the glance is no longer for it.
-
 ## The rules that it keeps
 
 1. Exactly one connected patch of cells is open on every level, and all of it is in a room on
    every level. Cells that only meet at a corner aren't connected.
 2. Leaving out any one floor creates at least one false patch. That's a separate patch, and not
-   just a wider edge on the true one.
+   just a wider edge on the true one. It may pass through a street, and no town is refused for that.
 3. Every plan of a town is shown at the same scale and with the same landmarks.
 4. The hen doesn't give the true patch away. Each hole that she drops through shows one cell that's
-   open on two floors, as their plans do, and it may happen to be in the true patch. Question 3 says
-   what her runs show together.
+   open on two floors, as their plans do, and it may happen to be in the true patch. She stays on
+   the plans, though her runs add up to a hint: in towns of three floors, the last plan's room whose
+   cells she crossed on the most floors holds the answer 51% of the time, where chance is 25%.
+   Recalling where she ran on every floor is remembering the floors, so that much is fair.
 5. A link leads to the same town tomorrow.
 6. A plan is seen whole. It fits the window, and no message lies over it.
 7. The notes never name a part whose slips are within twice the square root of its fair share.
@@ -69,9 +46,12 @@ Where the brief was silent:
   speaks of a false patch if the shaft was in one.
 - The hint under the log only counts false patches if some are red. With one floor ticked it says
   that's the floor alone, and with several that leave none, that what's open joins the true patch.
-- A dig is noted when the drill starts. A town that you give up, or dig again, isn't noted.
+- A dig is noted when the drill starts. A town that you give up, or dig again, isn't noted. Your
+  first dig in a town counts, even if you gave up and had a second look before it.
 - If the browser won't save, the game goes on, and the page says so between rounds.
 - The clock stops while the tab is hidden.
+- It's a game for the eye, and needn't be playable by ear. A screen reader is given each plan's
+  rooms, but not its landmarks or streets, nor where the true patch was.
 - A town is built from its number and depth, so a change to the builder could move old links. The
   fingerprints in builder.tests then fail, and shouldn't be updated just to pass.
 
@@ -137,8 +117,8 @@ The proofs about when the page notes, erases or copies rest on Stet's experiment
 - Rule 4, beyond the proof. In 1,000 towns of each depth, tests compare how often the hen crosses
   the true patch, or stops in it or in its row or column, with the same for the false patches. They
   fail if she favors it by a third, or goes there a quarter as often, and would miss a slighter or
-  a different hint, such as the one in question 3. Page tests follow her on the plans and in the
-  cutaway, where she also waits.
+  a different hint, such as the one that rule 4 allows. Page tests follow her on the plans and in
+  the cutaway, where she also waits.
 - Rule 5. A fingerprint for each depth pins the landmarks, rooms and streets of all 49,995 towns.
   Page tests open a few old links, and check that the browser builds the same towns.
 - Rule 6. A test measures the board at each stage in 74 windows, the smallest being 320 by 450 and
@@ -146,7 +126,7 @@ The proofs about when the page notes, erases or copies rest on Stet's experiment
   plan.
 - All that's drawn and said. The page tests play by reading the plans out of the SVG, and check the
   stack, the false patches, the cutaway, the drill's log and the notes against them, mostly in towns
-  of three floors and of seven. The hint is checked for every pile of sheets in a town of each depth.
+  of three floors and of seven. The hint is read for every pile of sheets in a town of each depth.
 - The false patches of any pile of sheets. These and the verdicts are compared with a plain model,
   in a sample of towns.
 - How often a player with no weak part is told of one. A test counts every way that her ten digs can
