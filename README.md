@@ -7,7 +7,9 @@ as the drill goes down.
 
 - Choose 3 to 7 floors, and a glance of 10, 6 or 3 seconds.
 - Mark a square by clicking it, or with the arrow keys. Enter starts the drill.
-- Afterward, untick a floor to lift its sheet and see the false patch that it ruled out.
+- Afterward, untick a floor to lift its sheet and see the false patch that it ruled out. The button
+  on its row shows that floor alone, with its streets and signs, and a second press ticks them all.
+- An expedition is a whole game: eight towns that follow your level, a score, and a best to beat.
 - The field notes show whether early, middle or late floors slip from your memory. They're kept in
   your browser.
 - "Send this town to a friend" copies a link to the same town at the same pace.
@@ -35,6 +37,9 @@ It's written in Stet, whose pages are experimental. It has only been tried in Ch
 6. A plan is seen whole. It fits the window, and no message lies over it.
 7. The notes never name a part whose slips are within twice the square root of its fair share.
 8. "So close" is only said of a square that touches the true patch, at a side or a corner.
+9. An expedition's town scores only on your one look at it, and at most once. Nothing on the page
+   wins you a second look or takes back a result.
+10. An expedition's score is always the sum of its towns' points, and a best never falls.
 
 Where the brief was silent:
 
@@ -54,6 +59,30 @@ Where the brief was silent:
   rooms, but not its landmarks or streets, nor where the true patch was.
 - A town is built from its number and depth, so a change to the builder could move old links. The
   fingerprints in builder.tests then fail, and shouldn't be updated just to pass.
+
+### Expeditions
+
+An expedition is eight towns, all at the glance chosen at its start. The first has 3 floors, and
+each result sets the points and the next town's floors, which stay within 3 to 7.
+
+| Result | Points | Next town |
+|-|-|-|
+| "Fresh air!" | 10 per floor | one floor more |
+| "So close" | 5 per floor | the same |
+| Any other miss, or a forfeit | 0 | one floor fewer |
+
+- It never deals a town twice, nor one that's in your notes while another of that depth is left.
+  Its digs are noted like any others, and its forfeits aren't.
+- A result is saved as the drill starts, and shown when it stops.
+- "Give up" forfeits the town. So does continuing while a town is begun but undrilled, after a
+  reload or from another tab. The page warns of both, and merely opening it changes nothing.
+- One expedition is saved at a time, and all your tabs share it. Between towns you can take a break,
+  and then continue or abandon it. Abandoning asks first.
+- A dig in a town that was forfeited or abandoned elsewhere is noted, but scores nothing.
+- It's finished once its eighth town is drilled or forfeited. Each glance has its own best, which
+  starts at 0, and only a finished expedition with a higher total replaces it.
+- Single towns, links and erasing the notes leave the expedition and the bests alone, and an
+  expedition leaves your choices alone.
 
 ### When the notes name a weakest part
 
