@@ -33,7 +33,7 @@ pub view Notes() {
 table describe(pattern: Pattern) -> Str {
   :no_digs          => "Dig a few shafts, and these notes will show whether early, middle or late floors slip from your memory."
   :no_slips         => "No floor has slipped yet. Try a deeper town, or a shorter glance."
-  :unclear          => "There's no clear pattern yet. A few more digs in deeper towns may show one."
+  :unclear          => "There's no clear pattern yet. One can take twenty digs or more to show."
   :weakest(:early)  => "Early floors slip most often. The newer plans may be wiping them away."
   :weakest(:middle) => "Middle floors slip most often. The first and last plans may be crowding them out."
   :weakest(:late)   => "Late floors slip most often. Your head may be full by the time you reach them."

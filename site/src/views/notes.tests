@@ -74,7 +74,8 @@ test "the words and the red bar name the part that slips" {
 
 test "saved notes that could be chance mark no bar, until another dig tips them" {
   tab = open_with_digs(alike(3, 3, [0]))
-  expect tab.has_text(css(".pattern"), "There's no clear pattern yet.")
+  expect tab.texts(css(".pattern"))
+    == ["There's no clear pattern yet. One can take twenty digs or more to show."]
   expect tab.count(css(".weakest")) == 0
   expect figures(tab) == ["3 of 3 slipped", "0 of 3 slipped", "0 of 3 slipped"]
 
