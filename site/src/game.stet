@@ -62,6 +62,9 @@ pub live floors_reached = match @stage {
 pub live stacked =
   List.filled_by(@floors_reached, level => level).filter(level => not @lifted.has(level))
 
+// The one floor that she has left ticked. A drill's first sheet doesn't count.
+pub live lone_level: Int? = if @is_finished and @stacked is [level] { level } else { none }
+
 fn progress_of(playing: Round?) -> F64? {
   current = try playing
   F64(current.elapsed) / F64(try current.time_allowed())
@@ -119,6 +122,12 @@ pub fn drill() {
 
 pub fn set_stacked(level: Int, is_stacked: Bool) {
   if is_stacked { @lifted.swap_remove(level) } else { @lifted.add(level) }
+}
+
+// Leaves only this floor ticked, or ticks them all if it's already alone.
+pub fn toggle_alone(level: Int) {
+  was_alone = @lone_level == level
+  for other in 0..@address.depth { set_stacked(other, was_alone or other == level) }
 }
 
 pub fn leave() {

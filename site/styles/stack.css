@@ -28,24 +28,31 @@
 .lit { fill: var(--lamplight); fill-opacity: 0.8; animation: appear 0.3s 0.5s backwards }
 .true-patch { filter: drop-shadow(0 0 9px #ffd24d) }
 .true-patch .fill { fill: var(--lamplight) }
+/* The sign of the room that it's in shows through. */
+.alone ~ .true-patch { mix-blend-mode: multiply }
+.alone ~ .true-patch .edge { stroke: #c98a00 }
 .true-patch .edge { stroke: #fff; stroke-width: 4; stroke-linecap: round }
 .false-patches .fill { fill: #ff6a4d; fill-opacity: 0.5 }
 .false-patches .edge, .mistake { stroke: #a31f0e; stroke-width: 4; stroke-dasharray: 6 8 12 8 6 0 }
 
 .log { display: grid; gap: 0.25rem; margin: 0; padding: 0; list-style: none }
+.log li { display: flex; margin: 0; border-radius: 8px; background: color-mix(in oklab, var(--ink) 26%, var(--soil)) }
 .log label {
   display: flex;
+  flex: 1;
   align-items: center;
   gap: 0.6rem;
   min-height: 2.2rem;
   opacity: 1;
   color: inherit;
-  padding-inline: 0.7rem;
-  border-radius: 8px;
-  background: color-mix(in oklab, var(--ink) 26%, var(--soil));
+  padding-inline: 0.7rem 0.5rem;
+  white-space: nowrap;
 }
+.log button { flex: none; width: 2.2rem; height: auto; min-height: 0; padding: 0; border-radius: 0 8px 8px 0; background: #fff1; color: inherit }
+.log button:enabled:hover { background: #fff3 }
+.log button:enabled[aria-pressed="true"] { background: var(--paper); color: var(--outline) }
 .log input { margin: 0; align-self: center; opacity: 1 }
-.finding { display: flex; align-items: center; gap: 0.4rem; margin-inline-start: auto; animation: appear 0.3s 0.5s backwards }
+.finding { display: flex; align-items: center; gap: 0.4rem; margin-inline-start: auto; line-height: 1.1; text-align: end; white-space: normal; animation: appear 0.3s 0.5s backwards }
 .good { color: var(--good) }
 .bad { color: var(--bad) }
 

@@ -72,6 +72,7 @@ view Verdict(mark: Cell) {
 view LogRow(level: Int, mark: Cell) {
   live floor = game.town.floors[level]
   live is_open = @floor.is_open(mark)
+  live is_alone = game.lone_level == level
 
   <li class="level-{level}">
     <label>
@@ -90,6 +91,16 @@ view LogRow(level: Int, mark: Cell) {
         </span>
       }
     </label>
+    <button
+      class="ghost icon"
+      title={if @is_alone { "Tick every floor" } else { "Show this floor alone" }}
+      aria-pressed={@is_alone}
+      disabled={not game.is_finished}
+      on.click={game.toggle_alone(level)}
+    >
+      <Icon name={if @is_alone { icons.layers } else { icons.eye }}/>
+      <span class="sr-only">"Show floor {level + 1} alone"</span>
+    </button>
   </li>
 }
 

@@ -1,12 +1,12 @@
 import test_tabs { BrowserTab, css, wait }
 import ../playing {
-  cell_under, dig, enter_town, filled_cells, heading, is_outline_of, mark, open_game, open_only_on,
-  read_plans,
+  attribute, cell_under, dig, enter_town, filled_cells, heading, is_outline_of, mark, open_game,
+  open_only_on, read_plans,
 }
 import ../rules/builder { Address }
 import ../rules/grid { Cell }
 import ../rules/patch { patches }
-import ../rules/sketch { at }
+import ../rules/sketch { at, names }
 import ../rules/town { Depth }
 
 with test_tabs
@@ -173,6 +173,68 @@ test "several sheets with no false patch are said to join the true one" {
   tab.click("Stack floor 2")
   expect filled_cells(tab, ".false-patches .fill").is_empty()
   expect hint(tab) == "What's still open all joins the true patch."
+}
+
+fn ticked_floors(tab: BrowserTab) -> List<Int> {
+  List
+    .filled_by(tab.count(css(".log li")), level => level + 1)
+    .filter(floor => tab.is_checked("Stack floor {floor}"))
+}
+
+test "a row's button leaves its floor alone, and then ticks them all" {
+  tab = after_a_dig(Address { number: 4321, depth: 7 }, "F6")
+  tab.click("Show floor 4 alone")
+  expect ticked_floors(tab) == [4] and hint(tab) == "That's floor 4 alone."
+  expect tab.count(css(".level-3 .plan")) == 1 and tab.count(css(".tracing")) == 0
+  expect cell_under(tab, ".mark") == at("F6") and tab.texts(css(".finding"))[3] == "the theater"
+  expect names(filled_cells(tab, ".true-patch .fill")) == "C10 D10 C11 D11 C12 D12"
+
+  tab.click("Show floor 2 alone")
+  expect ticked_floors(tab) == [2] and hint(tab) == "That's floor 2 alone."
+  tab.click("Show floor 2 alone")
+  expect ticked_floors(tab) == [1, 2, 3, 4, 5, 6, 7]
+  expect tab.count(css(".plan")) == 0 and tab.count(css(".tracing")) == 7
+}
+
+// The rooms, streets and walls of the plan on the board, and where each of its signs is.
+fn drawn_plan(tab: BrowserTab) -> List<Text> {
+  shapes = ["open", "streets", "walls"].map(part => attribute(tab, ".plan .{part}", "d"))
+  shapes + List.filled_by(
+    tab.count(css(".plan .sign")),
+    nth => attribute(tab, ".plan .sign:nth-of-type({nth + 1})", "transform"),
+  )
+}
+
+test "a floor that's alone is drawn as it was in the chase, under the true patch and the mark" {
+  tab = enter_town(Address { number: 4321, depth: 7 })
+  var chased = List<List<Text>>()
+  for _ in 0..7 {
+    wait(1300ms)
+    chased.push(drawn_plan(tab))
+    tab.click(css(".controls .primary"))
+  }
+
+  dig(tab, at("F6"))
+  for level, plan in chased {
+    tab.click("Show floor {level + 1} alone")
+    expect drawn_plan(tab) == plan
+    expect tab.count(css(".alone ~ .true-patch ~ .mark")) == 1
+  }
+}
+
+test "a floor that's left alone by unticking is a plan too, but the drill's first sheet isn't" {
+  (tab, plans) = after_the_chase()
+  mark(tab, plans[0][0])
+  tab.click("Start the drill")
+  expect tab.count(css(".tracing")) == 1 and tab.count(css(".plan")) == 0
+  expect tab.is_disabled("Show floor 1 alone")
+
+  wait(5s)
+  tab.click("Stack floor 1")
+  tab.click("Stack floor 3")
+  expect filled_cells(tab, ".plan .open") == plans[1]
+  tab.click("Show floor 2 alone")
+  expect ticked_floors(tab) == [1, 2, 3]
 }
 
 test "the hint is true of what's drawn, for every pile of sheets at every depth" {

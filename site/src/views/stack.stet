@@ -4,6 +4,7 @@ import ../game
 import ../rules/floor { Floor }
 import ../rules/grid { Cell }
 import ./board { Board }
+import ./plan { Plan }
 import ./shapes { board_size }
 import ./surface { Mark }
 
@@ -13,7 +14,11 @@ pub view Stack(levels: [Int], mark: Cell?, shows_answer: Bool) {
 
   <Board class="stack-of-{game.town.depth()}" role="img" aria-label={@label}>
     <rect class="light-table" width={board_size} height={board_size}/>
-    for level in levels { <Sheet floor={game.town.floors[level]} level={level}/> }
+    if game.lone_level is some(level) {
+      <g class="alone level-{level}"><Plan floor={game.town.floors[level]}/></g>
+    } else {
+      for level in levels { <Sheet floor={game.town.floors[level]} level={level}/> }
+    }
     if shows_answer {
       <Answer levels={levels}/>
       if mark is some(cell) { <Mistake mark={cell}/> }
