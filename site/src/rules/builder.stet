@@ -17,6 +17,7 @@ pub const first_dealt = 1000
 pub const last_number = 9999
 
 pub type TownNumber = Int where 1 <= it <= last_number
+pub type DealtNumber = Int where first_dealt <= it <= last_number
 
 // The same address always gives the same town, so it can be sent to a friend.
 pub data Address { number: TownNumber, depth: Depth }

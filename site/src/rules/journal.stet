@@ -20,8 +20,18 @@ pub fn Journal.record(edit self, take dig: Dig) {
 }
 
 // The first town that she hasn't dug, counting on from this one and starting again after the last.
-pub fn Journal.next_undug(self, from: Address) -> Address? {
+// It also passes over those in `besides`.
+pub fn Journal.next_undug(self, from: Address, besides: [Address] = []) -> Address? {
   claim if result is some(address) { address.depth == from.depth and not @has_dug(address) }
+  claim if result is some(address) { not besides.has(address) }
+
+  // It only gives up if there's no town left.
+  claim if result is none and from.number >= builder.first_dealt {
+    every number in builder.first_dealt..=builder.last_number {
+      address = Address { number, depth: from.depth }
+      @has_dug(address) or besides.has(address)
+    }
+  }
 
   // The first screen gives its example's answer away, so that's never dealt.
   claim if result is some(address) and from.number >= builder.first_dealt {
@@ -30,7 +40,7 @@ pub fn Journal.next_undug(self, from: Address) -> Address? {
 
   var address = from
   for _ in builder.first_dealt..=builder.last_number {
-    if not @has_dug(address) { return address }
+    if not @has_dug(address) and not besides.has(address) { return address }
     address.number = TownNumber.of(address.number + 1) else builder.first_dealt
   }
 
