@@ -53,6 +53,8 @@ pub type Expedition {
   // This tells it from the others that she has started.
   pub readonly serial: Int,
   pub readonly pace: Pace,
+  // The best score at its glance when it started.
+  pub readonly score_to_beat: Int,
   pub readonly legs: List<Leg>,
   // The town that has been dealt, and neither drilled nor forfeited.
   pub readonly begun: Address?,
@@ -74,8 +76,8 @@ pub type Expedition {
 
 pub Expedition is Json
 
-pub fn Expedition.new(serial: Int, pace: Pace) -> Expedition {
-  Expedition { serial, pace, legs: [], begun: none }
+pub fn Expedition.new(serial: Int, pace: Pace, score_to_beat: Int) -> Expedition {
+  Expedition { serial, pace, score_to_beat, legs: [], begun: none }
 }
 
 pub fn Expedition.is_finished(self) -> Bool { @legs.size == town_count }
@@ -85,6 +87,8 @@ pub fn Expedition.score(self) -> Int {
 
   @legs.sum(leg => leg.points())
 }
+
+pub fn Expedition.is_new_best(self) -> Bool { @is_finished() and @score() > @score_to_beat }
 
 // The floors of the town that's begun, or else of the next one.
 pub fn Expedition.depth(self) -> Depth { depth_after(@legs) }
@@ -111,7 +115,7 @@ pub fn Expedition.deal(edit self, drawn: DealtNumber, journal: Journal) {
 
 // Ends the town that's begun, if there is one.
 pub fn Expedition.end_town(edit self, ending: Ending) {
-  claim @serial == old @serial and @pace == old @pace and @begun is none
+  claim self == Expedition { ..old self, legs: @legs, begun: none }
   claim if old @begun is some(address) {
     @legs == old @legs + [Leg { address, ending }]
   } else {

@@ -3,7 +3,7 @@ import ./sketch { journal_of }
 
 // The same number is drawn for every town.
 fn played(endings: [Ending], journal: Journal) -> Expedition {
-  var expedition = Expedition(1, :trot)
+  var expedition = Expedition(1, :trot, 0)
   for ending in endings {
     expedition.deal(1000, journal)
     expedition.end_town(ending)
