@@ -5,6 +5,7 @@
 @import "./styles/hen.css";
 @import "./styles/cutaway.css";
 @import "./styles/notes.css";
+@import "./styles/expedition.css";
 
 @palette { color: #f2b63c; gray: warm }
 

@@ -3,6 +3,7 @@ import icons { Icon }
 import site
 import widgets/dialog
 import widgets/toasts
+import ./expeditions
 import ./game
 import ./notebook
 import ./rules/round { Round }
@@ -13,9 +14,11 @@ import ./views/cutaway { Cutaway }
 import ./views/drilling { Drilling }
 import ./views/marking { Marking }
 import ./views/notes { Notes }
+import ./views/outing { Standing }
 import ./views/scene { Scene }
 import ./views/sharing { BrowserCopier, Copier }
 import ./views/sound
+import ./views/summary { Summary }
 import ./views/welcome { Welcome }
 
 // With this, the built site works in any folder.
@@ -27,8 +30,14 @@ with Copier = BrowserCopier {}
 claim before notebook.erase() { dialog.confirm returned true }
 claim before notebook.record(_) { Round.drill returned some(_) }
 
-// Nothing else writes to the browser's storage, so there's no way around those two.
+// An expedition's town is only scored as its drill starts.
+claim before expeditions.record(_, _) { Round.drill returned some(_) }
+
+// Nothing else writes to the browser's storage, so there's no way around those.
 claim never uses Storage.set except [
+  expeditions.go_on,
+  expeditions.record,
+  expeditions.start,
   notebook.erase,
   notebook.record,
   settings.set_depth,
@@ -43,6 +52,7 @@ view Page() {
   <div class="page dark">
     <header>
       <h1>"Dig Straight Down"</h1>
+      if game.outing is some(outing) { <Standing outing={outing}/> }
       if @shows_notes {
         <a class="button ghost wide-only" href="#notes">
           <Icon name={icons.notebook_pen}/>"Field notes"
@@ -52,20 +62,24 @@ view Page() {
     </header>
     <Hatching/>
     <main>
-      <Cutaway/>
-      <Scene/>
-      match game.stage {
-        some(:falling(level) | :looking(level)) => <Chase
-          level={level}
-          is_lit={game.stage is some(:looking(_))}
-        />
-        some(:marking(mark)) => <Marking mark={mark}/>
-        some(:drilling(mark, _) | :finished(mark)) => <Drilling mark={mark}/>
-        none => <Welcome/>
-      }
+      if game.summarized is some(finished) { <Summary finished={finished}/> } else { <Town/> }
     </main>
     if @shows_notes { <Notes/> }
     <dialog.ConfirmDialog/>
     <toasts.ToastList/>
   </div>
+}
+
+view Town() {
+  <Cutaway/>
+  <Scene/>
+  match game.stage {
+    some(:falling(level) | :looking(level)) => <Chase
+      level={level}
+      is_lit={game.stage is some(:looking(_))}
+    />
+    some(:marking(mark)) => <Marking mark={mark}/>
+    some(:drilling(mark, _) | :finished(mark)) => <Drilling mark={mark}/>
+    none => <Welcome/>
+  }
 }

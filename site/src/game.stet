@@ -1,11 +1,13 @@
 // The state of the game, and the moves that the player can make.
+import ./expeditions
 import ./notebook
-import ./rules/builder { Address }
+import ./rules/builder { Address, DealtNumber }
+import ./rules/expedition { Expedition, ending_of }
 import ./rules/grid { Cell }
 import ./rules/hen { Position }
 import ./rules/journal { Dig }
 import ./rules/round { Pace, Round, Stage }
-import ./rules/shaft { rock_levels }
+import ./rules/shaft { outcome, rock_levels }
 import ./rules/town { Depth }
 import ./settings
 
@@ -15,9 +17,24 @@ const longest_frame = 250
 // The first screen shows this town with its shaft already dug.
 const example = Address { number: 706, depth: 3 }
 
+// This tab's one look at a town of an expedition. It's never saved, so no other tab and no reload
+// can take it up.
+pub data Outing {
+  // The expedition as it stood when the town was begun.
+  dealt: Expedition,
+  // How it stood once this tab had ended the town. It stays none if another tab got there first.
+  ended: Expedition? = none,
+}
+
+pub fn Outing.town_number(self) -> Int { @dealt.legs.size + 1 }
+
+pub fn Outing.points(self) -> Int { @ended?.legs.last()?.points() else 0 }
+
 // These are none on the first screen.
 var visited: Address? = none
 var round: Round? = none
+pub var outing: Outing? = none
+pub var summarized: Expedition? = none
 
 // The levels whose tracings the player has lifted off the finished stack.
 var lifted = Set<Int>()
@@ -65,6 +82,19 @@ pub live stacked =
 // The one floor that she has left ticked. A drill's first sheet doesn't count.
 pub live lone_level: Int? = if @is_finished and @stacked is [level] { level } else { none }
 
+// The outing's expedition as it stands now, whichever tab has played it since.
+pub live standing: Expedition? = {
+  seen = try @outing
+  if expeditions.ledger.latest?.serial == seen.dealt.serial { expeditions.ledger.latest } else { none }
+}
+
+// A result is saved as the drill starts, but isn't shown until it stops.
+pub live shown_score = match @outing {
+  some(seen) if seen.ended is not none and @stage is some(:drilling(_, _)) => seen.dealt.score()
+  some(seen) => (@standing else seen.ended else seen.dealt).score()
+  none => 0
+}
+
 fn progress_of(playing: Round?) -> F64? {
   current = try playing
   F64(current.elapsed) / F64(try current.time_allowed())
@@ -89,17 +119,44 @@ fn frame_time() -> Int {
 }
 
 pub fn start(destination: Address, chosen_pace: Pace) {
+  leave()
   @visited = destination
   @round = Round(destination.depth, chosen_pace)
   @lifted = Set<Int>()
   Window.scroll("html", 0, 0)
 }
 
+fn draw_number() -> DealtNumber {
+  builder.first_dealt + Random.below(builder.last_number - builder.first_dealt + 1)
+}
+
 pub fn start_new(depth: Depth) {
-  number = builder.first_dealt + Random.below(builder.last_number - builder.first_dealt + 1)
-  drawn = Address { number, depth }
+  drawn = Address { number: draw_number(), depth }
   settings.set_depth(depth)
   start(notebook.journal.next_undug(drawn) else drawn, @pace else settings.pace)
+}
+
+// If another tab has one under way, she's taken to the first screen, which shows it.
+pub fn start_expedition(chosen_pace: Pace) {
+  if expeditions.start(chosen_pace, draw_number()) is some(started) { enter(started) } else { leave() }
+}
+
+// If another tab has moved on from `seen`, the page only catches up, since the button that she
+// pressed didn't say what would happen.
+pub fn go_on(seen: Expedition) {
+  if seen.is_finished() { return enter(seen) }
+  if expeditions.go_on(seen, draw_number()) is some(now) { enter(now) }
+}
+
+fn enter(now: Expedition) {
+  if now.begun is some(destination) {
+    start(destination, now.pace)
+    @outing = Outing { dealt: now }
+  } else {
+    leave()
+    @summarized = now
+    Window.scroll("html", 0, 0)
+  }
 }
 
 pub fn hurry() {
@@ -118,6 +175,8 @@ pub fn drill() {
 
   // The dig is written down at once, so that a reload can't take back a bad one.
   notebook.record(Dig { address: @address, slipped_levels: rock_levels(@town, drilled) })
+  dealt = @outing?.dealt else return
+  @outing = Outing { dealt, ended: expeditions.record(dealt, ending_of(outcome(@town, drilled))) }
 }
 
 pub fn set_stacked(level: Int, is_stacked: Bool) {
@@ -133,4 +192,6 @@ pub fn toggle_alone(level: Int) {
 pub fn leave() {
   @round = none
   @visited = none
+  @outing = none
+  @summarized = none
 }

@@ -1,7 +1,10 @@
 // Helpers that play the page as a person would, by reading what it draws.
+import json
 import test_tabs { BrowserTab, css, open_tab, wait }
 import ./rules/builder { Address }
 import ./rules/grid { Cell }
+import ./rules/journal { Dig, Journal }
+import ./rules/ledger { Ledger }
 
 // A low frame rate keeps long games quick to test.
 pub fn open_game(address: Str = "/") -> BrowserTab {
@@ -82,4 +85,44 @@ pub fn dig(tab: BrowserTab, cell: Cell) {
   mark(tab, cell)
   tab.click("Start the drill")
   wait(10s)
+}
+
+// The town and the score in the header, as in "Town 2 of 8, Score 30".
+pub fn standing(tab: BrowserTab) -> Text { tab.texts(css(".standing > *")).join(", ") }
+
+// The first screen's best scores, at 10, 6 and 3 seconds.
+pub fn bests(tab: BrowserTab) -> List<Int> { tab.texts(css(".bests dd")).map(text => number(text)) }
+
+// Follows the hen down and climbs back up. Gives a cell that was open on every plan.
+pub fn find_true_patch(tab: BrowserTab) -> Cell {
+  plans = read_plans(tab)
+  plans[0].first_where(cell => plans.all(plan => plan.has(cell))) else panic("there's no patch")
+}
+
+pub fn clear_town(tab: BrowserTab) { dig(tab, find_true_patch(tab)) }
+
+pub fn press_main_button(tab: BrowserTab) { tab.click(css(".controls .primary")) }
+
+pub fn noted_digs(tab: BrowserTab) -> List<Dig> {
+  json.decode<Journal>(tab.stored(:local, "journal") else return []).digs
+}
+
+// The page doesn't say which town an expedition has dealt, so this reads what it saved.
+pub fn begun_town(tab: BrowserTab) -> Address {
+  ledger = json.decode<Ledger>(tab.stored(:local, "expeditions") else "")
+  ledger.latest?.begun else panic("no town is begun")
+}
+
+// Presses a button while the notes hold every other town of this depth, so that this one is dealt.
+pub fn press_for_town(tab: BrowserTab, button: Str, wanted: Address) {
+  notes = tab.stored(:local, "journal")
+  digs = List.filled_by(9000, i => Dig {
+    address: Address { number: 1000 + i, depth: wanted.depth },
+    slipped_levels: [],
+  })
+
+  others = Journal { digs: digs.filter(dug => dug.address != wanted) }
+  tab.store(:local, "journal", json.encode(others))
+  tab.click(button)
+  tab.store(:local, "journal", notes)
 }

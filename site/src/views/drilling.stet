@@ -5,6 +5,7 @@ import ../rules/grid { Cell }
 import ../rules/shaft
 import ../rules/town { Depth }
 import ../words
+import ./outing { Award, Onward }
 import ./saving { SaveWarning }
 import ./sharing { ShareButton }
 
@@ -12,6 +13,7 @@ pub view Drilling(mark: Cell) {
   <div class="story" role="status">
     if game.is_finished {
       <Verdict mark={mark}/>
+      if game.outing is some(outing) { <Award outing={outing}/> }
     } else {
       <h2>"Drilling at {mark.name()}…"</h2>
       <p>
@@ -21,7 +23,11 @@ pub view Drilling(mark: Cell) {
   </div>
   <div class="controls">
     if game.is_finished {
-      <NextTown is_clear={shaft.outcome(game.town, mark) == :clear}/>
+      if game.outing is none {
+        <NextTown is_clear={shaft.outcome(game.town, mark) == :clear}/>
+      } else {
+        <Onward/>
+      }
       <SaveWarning/>
     } else {
       <button class="primary" disabled>"Drilling…"</button>

@@ -3,6 +3,7 @@ import ../game
 import ../rules/round { Pace }
 import ../rules/town
 import ../settings
+import ./offer { Offer }
 import ./saving { SaveWarning }
 import ./sharing
 
@@ -25,6 +26,7 @@ pub view Welcome() {
       </button>
       <DepthChoice/>
       <PaceChoice/>
+      <Offer/>
     }
     <SaveWarning/>
   </div>

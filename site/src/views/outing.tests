@@ -1,0 +1,131 @@
+import test_tabs { BrowserTab, css, wait }
+import ../playing {
+  press_for_town, begun_town, bests, clear_town, dig, find_true_patch, heading, mark, noted_digs,
+  open_game, press_main_button, read_plans, standing,
+}
+import ../rules/builder { Address }
+import ../rules/grid
+import ../rules/shaft { Outcome }
+
+with test_tabs
+
+fn set_out() -> BrowserTab {
+  tab = open_game()
+  tab.click("Start an expedition")
+  tab
+}
+
+fn award(tab: BrowserTab) -> Text { tab.texts(css(".award")).join("|") }
+
+fn clear_all_eight(tab: BrowserTab) {
+  var score = 0
+  for i, depth in [3, 4, 5, 6, 7, 7, 7, 7] {
+    if i > 0 { tab.click("Next town: {depth} floors") }
+    expect heading(tab) == "Floor 1 of {depth}"
+    expect standing(tab) == "Town {i + 1} of 8, Score {score}"
+    clear_town(tab)
+    score += 10 * depth
+    expect heading(tab) == "Fresh air!" and award(tab) == "+{10 * depth} points"
+    expect standing(tab) == "Town {i + 1} of 8, Score {score}"
+  }
+
+  tab.click("See the summary")
+}
+
+test "a perfect expedition scores 460, which is only a new best the first time" {
+  set_time_limit(3m)
+  tab = open_game()
+  expect bests(tab) == [0, 0, 0]
+  tab.click("Start an expedition")
+  clear_all_eight(tab)
+  expect tab.texts(css(".total b")) == ["460"] and tab.is_visible("New best!")
+  expect tab.texts(css(".core figcaption span"))
+    == ["1 of 1 clear", "1 of 1 clear", "1 of 1 clear", "1 of 1 clear", "4 of 4 clear"]
+  expect bests(open_game()) == [0, 460, 0]
+
+  tab.click("Start another expedition")
+  clear_all_eight(tab)
+  expect tab.texts(css(".total b")) == ["460"] and not tab.is_visible("New best!")
+  tab.click("Back to the first screen")
+  expect bests(tab) == [0, 460, 0] and noted_digs(tab).size == 16
+}
+
+fn dig_for(tab: BrowserTab, wanted: Outcome) {
+  town = builder.build(begun_town(tab))
+  square = grid.all_cells().first_where(cell => {
+    town.landmark_at(cell) is none and match (shaft.outcome(town, cell), wanted) {
+      (:close(_), :close(_)) | (:fooled(_), :fooled(_)) | (:wide(_), :wide(_)) => true
+      (found, _) => found == wanted
+    }
+  })
+
+  expect read_plans(tab) == town.floors.map(floor => floor.open_cells())
+  dig(tab, square else panic("this town has no such square"))
+}
+
+test "each kind of verdict gives its points, and names the next town's floors" {
+  set_time_limit(2m)
+  towns: List<(Outcome, Text, Text, Text)> = [
+    (:clear, "Fresh air!", "+30 points", "Next town: 4 floors"),
+    (:clear, "Fresh air!", "+40 points", "Next town: 5 floors"),
+    (:close(0), "So close", "+25 points", "Next town: 5 floors"),
+    (:fooled(0), "a false patch", "0 points", "Next town: 4 floors"),
+    (:clear, "Fresh air!", "+40 points", "Next town: 5 floors"),
+    (:lost, "Solid rock", "0 points", "Next town: 4 floors"),
+    (:wide(0), "slipped", "0 points", "Next town: 3 floors"),
+    (:clear, "Fresh air!", "+30 points", "See the summary"),
+  ]
+
+  tab = set_out()
+  for i, (wanted, verdict, points, button) in towns {
+    dig_for(tab, wanted)
+    expect tab.has_text(css(".story"), verdict) and award(tab) == points and tab.is_focused(button)
+
+    // Few towns have a square that's close or wide, so the third and the seventh are chosen.
+    match i + 2 {
+      3 => press_for_town(tab, button, Address { number: 1013, depth: 5 })
+      7 => press_for_town(tab, button, Address { number: 1015, depth: 4 })
+      else => tab.click(button)
+    }
+  }
+
+  expect noted_digs(tab).map(dug => Int(dug.address.depth)) == [3, 4, 5, 5, 4, 5, 4, 3]
+  expect tab.texts(css(".total b")) == ["165"]
+}
+
+test "nothing gives the result away until the drill stops" {
+  tab = set_out()
+  mark(tab, find_true_patch(tab))
+  tab.click("Start the drill")
+  for _ in 0..7 {
+    expect standing(tab) == "Town 1 of 8, Score 0" and award(tab) == ""
+    expect tab.texts(css(".controls .primary")) == ["Drilling…"]
+    wait(500ms)
+  }
+
+  wait(1s)
+  expect standing(tab) == "Town 1 of 8, Score 30" and award(tab) == "+30 points"
+}
+
+test "every town is at the glance that it started with, and her choices stay as they were" {
+  tab = open_game()
+  tab.click("6 floors")
+  tab.click("3 s")
+  tab.click("Start an expedition")
+  open_game().click("10 s")
+  choices = tab.stored(:local, "settings")
+  expect heading(tab) == "Floor 1 of 3"
+  clear_town(tab)
+  press_main_button(tab)
+  wait(3800ms)
+  expect heading(tab) == "Floor 1 of 4"
+  wait(600ms)
+  expect heading(tab) == "Floor 2 of 4" and tab.stored(:local, "settings") == choices
+}
+
+test "an expedition deals the one town that isn't in her notes" {
+  set_time_limit(2m)
+  (tab, left) = (open_game(), Address { number: 5000, depth: 3 })
+  press_for_town(tab, "Start an expedition", left)
+  expect read_plans(tab) == builder.build(left).floors.map(floor => floor.open_cells())
+}
