@@ -14,7 +14,7 @@ import ./views/cutaway { Cutaway }
 import ./views/drilling { Drilling }
 import ./views/marking { Marking }
 import ./views/notes { Notes }
-import ./views/outing { Standing }
+import ./views/outing { Forfeited, Standing }
 import ./views/scene { Scene }
 import ./views/sharing { BrowserCopier, Copier }
 import ./views/sound
@@ -30,11 +30,14 @@ with Copier = BrowserCopier {}
 claim before notebook.erase() { dialog.confirm returned true }
 claim before notebook.record(_) { Round.drill returned some(_) }
 
-// An expedition's town is only scored as its drill starts.
+// Likewise an expedition is only abandoned once she agrees, and only scored as a drill starts.
+claim before expeditions.abandon(_) { dialog.confirm returned true }
 claim before expeditions.record(_, _) { Round.drill returned some(_) }
 
 // Nothing else writes to the browser's storage, so there's no way around those.
 claim never uses Storage.set except [
+  expeditions.abandon,
+  expeditions.forfeit,
   expeditions.go_on,
   expeditions.record,
   expeditions.start,
@@ -62,7 +65,13 @@ view Page() {
     </header>
     <Hatching/>
     <main>
-      if game.summarized is some(finished) { <Summary finished={finished}/> } else { <Town/> }
+      if game.summarized is some(finished) {
+        <Summary finished={finished}/>
+      } else if game.stage is none and game.outing is some(outing) {
+        <Forfeited outing={outing}/>
+      } else {
+        <Town/>
+      }
     </main>
     if @shows_notes { <Notes/> }
     <dialog.ConfirmDialog/>

@@ -179,6 +179,13 @@ pub fn drill() {
   @outing = Outing { dealt, ended: expeditions.record(dealt, ending_of(outcome(@town, drilled))) }
 }
 
+pub fn forfeit() {
+  dealt = @outing?.dealt else return
+  leave()
+  @outing = Outing { dealt, ended: expeditions.forfeit(dealt) }
+  Window.scroll("html", 0, 0)
+}
+
 pub fn set_stacked(level: Int, is_stacked: Bool) {
   if is_stacked { @lifted.swap_remove(level) } else { @lifted.add(level) }
 }

@@ -87,6 +87,12 @@ pub fn dig(tab: BrowserTab, cell: Cell) {
   wait(10s)
 }
 
+pub fn set_out() -> BrowserTab {
+  tab = open_game()
+  tab.click("Start an expedition")
+  tab
+}
+
 // The town and the score in the header, as in "Town 2 of 8, Score 30".
 pub fn standing(tab: BrowserTab) -> Text { tab.texts(css(".standing > *")).join(", ") }
 
@@ -100,6 +106,12 @@ pub fn find_true_patch(tab: BrowserTab) -> Cell {
 }
 
 pub fn clear_town(tab: BrowserTab) { dig(tab, find_true_patch(tab)) }
+
+// A reload puts the frame rate back.
+pub fn reload(tab: BrowserTab) {
+  tab.reload()
+  tab.set_frame_rate(10)
+}
 
 pub fn press_main_button(tab: BrowserTab) { tab.click(css(".controls .primary")) }
 

@@ -1,6 +1,10 @@
 /* What an expedition adds to the first screen, the header and the verdict. */
 .offer { display: grid; gap: 0.4rem; padding-top: 0.75rem; border-top: 1px solid #5a432f }
 .offer > button:not(.link) { min-height: 2.6rem; border: 1px solid var(--lamplight); background: #3a291c; color: var(--lamplight); font-weight: 600 }
+.offer > button.link { justify-self: center; color: #c3b092; font-size: 0.9rem; text-decoration: underline }
+.progress { display: flex; flex-wrap: wrap; justify-content: center; gap: 0 0.9rem; text-align: center }
+.progress small { flex-basis: 100%; color: #c3b092; font-size: 0.9rem }
+.caution { padding: 0.35rem 0.7rem; border-radius: 8px; background: #4a3420; color: var(--bad); font-size: 0.9rem }
 
 .bests { display: grid; grid-template-columns: repeat(3, 1fr); gap: 0.3rem; margin: 0; text-align: center }
 .bests dt { color: #c3b092; font-size: 0.8rem; font-weight: 400 }

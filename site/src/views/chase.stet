@@ -1,6 +1,7 @@
 // The words and buttons beside the board while the player follows the hen down.
 import icons { Icon }
 import ../game
+import ./outing { GiveUp }
 
 pub view Chase(level: Int, is_lit: Bool) {
   live depth = game.town.depth()
@@ -22,6 +23,6 @@ pub view Chase(level: Int, is_lit: Bool) {
         "Climb back up"
       }
     </button>
-    <button class="ghost" on.click={game.leave()}>"Give up"</button>
+    <GiveUp/>
   </div>
 }

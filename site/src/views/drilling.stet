@@ -5,7 +5,7 @@ import ../rules/grid { Cell }
 import ../rules/shaft
 import ../rules/town { Depth }
 import ../words
-import ./outing { Award, Onward }
+import ./outing { Award, Onward, TakeBreak }
 import ./saving { SaveWarning }
 import ./sharing { ShareButton }
 
@@ -37,7 +37,11 @@ pub view Drilling(mark: Cell) {
     </ol>
     if game.is_finished {
       <StackHint/>
-      <button class="ghost" on.click={game.leave()}>"Change the floors or the glance"</button>
+      if game.outing is none {
+        <button class="ghost" on.click={game.leave()}>"Change the floors or the glance"</button>
+      } else {
+        <TakeBreak/>
+      }
       <ShareButton/>
     }
   </div>

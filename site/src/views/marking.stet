@@ -3,6 +3,7 @@ import icons { Icon }
 import ../game
 import ../rules/grid { Cell }
 import ../words
+import ./outing { GiveUp }
 
 pub view Marking(mark: Cell?) {
   live obstacle = if mark is some(cell) { game.town.landmark_at(cell) } else { none }
@@ -29,6 +30,6 @@ pub view Marking(mark: Cell?) {
         (some(cell), none) => "Your mark is at {cell.name()}."
       }
     </p>
-    <button class="ghost" on.click={game.leave()}>"Give up"</button>
+    <GiveUp/>
   </div>
 }

@@ -1,6 +1,7 @@
 // What an expedition adds to the page while one of its towns is being played.
 import ../game { Outing }
 import ../rules/expedition { Expedition, town_count }
+import ./saving { SaveWarning }
 
 pub view Standing(outing: Outing) {
   <p class="standing">
@@ -15,6 +16,43 @@ pub view Award(outing: Outing) {
   <b class="award" class.won={@points > 0}>
     if @points > 0 { "+{@points} points" } else { "0 points" }
   </b>
+}
+
+// The warning isn't a question, which would cover the plan while her glance ran out.
+pub view GiveUp() {
+  if game.outing is none {
+    <button class="ghost" on.click={game.leave()}>"Give up"</button>
+  } else {
+    <button class="ghost" aria-describedby="stakes" on.click={game.forfeit()}>"Give up"</button>
+    <p id="stakes" class="hint">"Giving up forfeits this town, for 0 points."</p>
+  }
+}
+
+pub view Forfeited(outing: Outing) {
+  <div class="story" role="status">
+    <h2>"Town {outing.town_number()} forfeited"</h2>
+    <p>"It scores no points, and won't go in your notes."</p>
+  </div>
+  <div class="controls">
+    <Onward/>
+    <SaveWarning/>
+    <TakeBreak/>
+  </div>
+}
+
+pub view TakeBreak() {
+  if game.standing is some(now) and not now.is_finished() {
+    <button class="ghost" on.click={game.leave()}>"Take a break"</button>
+  }
+}
+
+// This goes beside any button that goes on with the expedition.
+pub view ForfeitWarning(now: Expedition) {
+  if now.begun is not none {
+    <p class="caution">
+      "Town {now.legs.size + 1} was begun but not drilled. Continuing forfeits it."
+    </p>
+  }
 }
 
 // The main button between towns.

@@ -1,19 +1,13 @@
 import test_tabs { BrowserTab, css, wait }
 import ../playing {
-  press_for_town, begun_town, bests, clear_town, dig, find_true_patch, heading, mark, noted_digs,
-  open_game, press_main_button, read_plans, standing,
+  attribute, press_for_town, begun_town, bests, clear_town, dig, find_true_patch, heading, mark,
+  noted_digs, open_game, press_main_button, read_plans, set_out, standing,
 }
 import ../rules/builder { Address }
 import ../rules/grid
 import ../rules/shaft { Outcome }
 
 with test_tabs
-
-fn set_out() -> BrowserTab {
-  tab = open_game()
-  tab.click("Start an expedition")
-  tab
-}
 
 fn award(tab: BrowserTab) -> Text { tab.texts(css(".award")).join("|") }
 
@@ -128,4 +122,34 @@ test "an expedition deals the one town that isn't in her notes" {
   (tab, left) = (open_game(), Address { number: 5000, depth: 3 })
   press_for_town(tab, "Start an expedition", left)
   expect read_plans(tab) == builder.build(left).floors.map(floor => floor.open_cells())
+}
+
+test "giving up all eight scores nothing, notes nothing, and never shows a town again" {
+  tab = set_out()
+  var first_plans = Set<Text>()
+  for town in 1..=8 {
+    expect heading(tab) == "Floor 1 of 3" and standing(tab) == "Town {town} of 8, Score 0"
+    wait(1300ms)
+    first_plans.add(attribute(tab, ".plan .open", "d"))
+    if town % 2 == 0 { mark(tab, find_true_patch(tab)) }
+    expect tab.is_visible("Giving up forfeits this town, for 0 points.")
+    tab.click("Give up")
+
+    wait(1m)
+    expect heading(tab) == "Town {town} forfeited" and tab.count(css(".board")) == 0
+    tab.click(if town < 8 { "Next town: 3 floors" } else { "See the summary" })
+  }
+
+  expect first_plans.size == 8 and noted_digs(tab) == []
+  expect tab.texts(css(".total b")) == ["0"] and not tab.is_visible("New best!")
+}
+
+test "a single town has no score, and no warning of a forfeit" {
+  tab = set_out()
+  tab.click("Give up")
+  tab.click("Take a break")
+  tab.click("Follow the hen")
+  expect standing(tab) == "" and not tab.has_text(css("body"), "forfeit")
+  clear_town(tab)
+  expect award(tab) == "" and tab.is_focused("Go deeper: 4 floors")
 }
