@@ -26,6 +26,8 @@ pub fn record(seen: Expedition, ending: Ending) -> Expedition? {
   @saved.change(it => it.end_town(seen, ending))
 }
 
-pub fn forfeit(seen: Expedition) -> Expedition? { @saved.change(it => it.end_town(seen, :forfeited)) }
+pub fn forfeit(seen: Expedition) -> Expedition? {
+  @saved.change(it => it.end_town(seen, :forfeited))
+}
 
 pub fn abandon(serial: Int) { @saved.change(it => it.abandon(serial)) }

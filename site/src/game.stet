@@ -82,10 +82,12 @@ pub live stacked =
 // The one floor that she has left ticked. A drill's first sheet doesn't count.
 pub live lone_level: Int? = if @is_finished and @stacked is [level] { level } else { none }
 
-// The outing's expedition as it stands now, whichever tab has played it since.
-pub live standing: Expedition? = {
-  seen = try @outing
-  if expeditions.ledger.latest?.serial == seen.dealt.serial { expeditions.ledger.latest } else { none }
+// The outing's expedition as it stands now, whichever tab has played it since. It's none if another
+// tab has abandoned it, or has finished it and started afresh.
+pub live standing: Expedition? = match @outing {
+  some(Outing { ended: some(last), .. }) if last.is_finished() => last
+  some(seen) if expeditions.ledger.latest?.serial == seen.dealt.serial => expeditions.ledger.latest
+  else => none
 }
 
 // A result is saved as the drill starts, but isn't shown until it stops.

@@ -23,10 +23,15 @@ pub view Drilling(mark: Cell) {
   </div>
   <div class="controls">
     if game.is_finished {
-      if game.outing is none {
-        <NextTown is_clear={shaft.outcome(game.town, mark) == :clear}/>
-      } else {
+      if game.outing is some(outing) {
+        if outing.ended is none {
+          <p class="caution" role="alert">
+            "This dig didn't score, since the town was forfeited or abandoned in another tab."
+          </p>
+        }
         <Onward/>
+      } else {
+        <NextTown is_clear={shaft.outcome(game.town, mark) == :clear}/>
       }
       <SaveWarning/>
     } else {

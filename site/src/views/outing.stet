@@ -55,13 +55,19 @@ pub view ForfeitWarning(now: Expedition) {
   }
 }
 
-// The main button between towns.
+// The main button between towns. It follows what other tabs do, so it always says where it leads.
 pub view Onward() {
   if game.standing is some(now) {
+    <ForfeitWarning now={now}/>
     <button class="primary" autofocus on.click={game.go_on(now)}>{onward_label(now)}</button>
+  } else {
+    <p class="caution">"This expedition has ended in another tab."</p>
+    <button class="primary" autofocus on.click={game.leave()}>"Back to the first screen"</button>
   }
 }
 
 fn onward_label(now: Expedition) -> Text {
-  if now.is_finished() { "See the summary" } else { "Next town: {now.depth()} floors" }
+  var next = copy now
+  next.end_town(:forfeited)
+  if next.is_finished() { "See the summary" } else { "Next town: {next.depth()} floors" }
 }
