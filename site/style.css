@@ -6,6 +6,7 @@
 @import "./styles/cutaway.css";
 @import "./styles/notes.css";
 @import "./styles/expedition.css";
+@import "./styles/shafts.css";
 
 @palette { color: #f2b63c; gray: warm }
 

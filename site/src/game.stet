@@ -28,6 +28,8 @@ pub data Outing {
 
 pub fn Outing.town_number(self) -> Int { @dealt.legs.size + 1 }
 
+pub fn Outing.latest(self) -> Expedition { @ended else @dealt }
+
 pub fn Outing.points(self) -> Int { @ended?.legs.last()?.points() else 0 }
 
 // These are none on the first screen.
@@ -93,7 +95,7 @@ pub live standing: Expedition? = match @outing {
 // A result is saved as the drill starts, but isn't shown until it stops.
 pub live shown_score = match @outing {
   some(seen) if seen.ended is not none and @stage is some(:drilling(_, _)) => seen.dealt.score()
-  some(seen) => (@standing else seen.ended else seen.dealt).score()
+  some(seen) => (@standing else seen.latest()).score()
   none => 0
 }
 

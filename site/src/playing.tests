@@ -2,6 +2,7 @@
 import json
 import test_tabs { BrowserTab, css, open_tab, wait }
 import ./rules/builder { Address }
+import ./rules/expedition { Ending }
 import ./rules/grid { Cell }
 import ./rules/journal { Dig, Journal }
 import ./rules/ledger { Ledger }
@@ -138,3 +139,20 @@ pub fn press_for_town(tab: BrowserTab, button: Str, wanted: Address) {
   tab.click(button)
   tab.store(:local, "journal", notes)
 }
+
+// Opens the first screen between the towns of an expedition at 6 s, in which these have ended.
+pub fn open_after(endings: [Ending]) -> BrowserTab {
+  var ledger = Ledger()
+  var seen = ledger.start(:trot, 1000, Journal {})
+  for i, ending in endings {
+    if i > 0 { seen = ledger.go_on(seen else panic("it has gone"), 1000, Journal {}) }
+    seen = ledger.end_town(seen else panic("it has gone"), ending)
+  }
+
+  tab = open_game()
+  tab.store(:local, "expeditions", json.encode(ledger))
+  tab
+}
+
+// What the summary says of each town.
+pub fn shafts(tab: BrowserTab) -> List<Text> { tab.texts(css(".shafts li .sr-only")) }

@@ -1,7 +1,7 @@
 import test_tabs { BrowserTab, css, wait }
 import ../playing {
   bests, clear_town, dig, find_true_patch, heading, mark, noted_digs, open_game, open_only_on,
-  press_main_button, read_plans, reload, set_out, standing,
+  press_main_button, read_plans, reload, set_out, shafts, standing,
 }
 import ../rules/sketch { at }
 
@@ -85,6 +85,7 @@ test "continuing after a reload in the eighth town finishes the expedition" {
   expect bests(tab) == [0, 0, 0]
   tab.click("Continue the expedition")
   expect tab.texts(css(".total b")) == ["390"] and tab.is_visible("New best!")
+  expect shafts(tab).last() == "Town 8, 7 floors: Forfeited, 0 points"
 
   tab.click("Erase these notes")
   tab.click("Erase")

@@ -2,6 +2,7 @@
 import ../game { Outing }
 import ../rules/expedition { Expedition, town_count }
 import ./saving { SaveWarning }
+import ./shafts { Shafts }
 
 pub view Standing(outing: Outing) {
   <p class="standing">
@@ -33,6 +34,7 @@ pub view Forfeited(outing: Outing) {
     <h2>"Town {outing.town_number()} forfeited"</h2>
     <p>"It scores no points, and won't go in your notes."</p>
   </div>
+  <Shafts shown={game.standing else outing.latest()}/>
   <div class="controls">
     <Onward/>
     <SaveWarning/>

@@ -85,6 +85,7 @@ test "each kind of verdict gives its points, and names the next town's floors" {
 
   expect noted_digs(tab).map(dug => Int(dug.address.depth)) == [3, 4, 5, 5, 4, 5, 4, 3]
   expect tab.texts(css(".total b")) == ["165"]
+  expect tab.texts(css(".shafts li > b")) == ["30", "40", "25", "0", "40", "0", "0", "30"]
 }
 
 test "nothing gives the result away until the drill stops" {

@@ -3,6 +3,7 @@ import icons { Icon }
 import ../game
 import ../rules/expedition { Expedition }
 import ./saving { SaveWarning }
+import ./shafts { Shafts }
 
 pub view Summary(finished: Expedition) {
   live seconds = finished.pace.glance / 1000
@@ -17,6 +18,7 @@ pub view Summary(finished: Expedition) {
     </p>
     <p>"The score to beat was {finished.score_to_beat}, at a glance of {@seconds} s."</p>
   </div>
+  <Shafts shown={finished}/>
   <div class="controls">
     <button class="primary" autofocus on.click={game.start_expedition(finished.pace)}>
       "Start another expedition"
