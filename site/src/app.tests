@@ -1,6 +1,7 @@
 import test_tabs { BoundingBox, BrowserTab, css, wait }
-import ./playing { dig, enter_town, mark, open_game, read_plans }
+import ./playing { begun_town, dig, enter_town, mark, open_after, open_game, read_plans, reload }
 import ./rules/builder { Address }
+import ./rules/expedition { Ending }
 import ./rules/sketch { at }
 
 with test_tabs
@@ -79,6 +80,42 @@ test "in a window of any shape, the board and the main button are in sight at ea
   expect board_in_each_window(tab) == boards
   wait(10s)
   expect tab.is_visible(css(".true-patch")) and board_in_each_window(tab) == boards
+}
+
+test "in a window of any shape, an expedition's score and points leave the board where it was" {
+  set_time_limit(5m)
+  tab = open_after(List.filled(7, Ending.clear))
+  tab.click("Continue the expedition")
+  town = builder.build(begun_town(tab))
+  wait(1300ms)
+  boards = board_in_each_window(tab)
+
+  // A false patch has the longest verdict.
+  _ = read_plans(tab)
+  dig(tab, town.false_patches[6][0][0])
+  expect tab.is_visible("0 points") and board_in_each_window(tab) == boards
+}
+
+test "in a window of any shape, the town and the score fit in the header" {
+  set_time_limit(5m)
+  tab = open_after(List.filled(7, Ending.clear))
+  tab.click("Continue the expedition")
+  tab.click("Give up")
+  for (width, height) in window_sizes() {
+    tab.resize(width, height)
+    expect is_in_window(tab.bounding_box(css(".standing")), width, height)
+    expect not tab.overflows_horizontally(css("header"))
+  }
+}
+
+test "on a laptop or a phone, an expedition can be started or continued without scrolling" {
+  (width, height) = each((1366, 650), (390, 664))
+  tab = open_game()
+  tab.resize(width, height)
+  expect is_in_window(tab.bounding_box("Start an expedition"), width, height)
+  tab.click("Start an expedition")
+  reload(tab)
+  expect is_in_window(tab.bounding_box("Continue the expedition"), width, height)
 }
 
 // `point_at` fails if something else is on top at that point.

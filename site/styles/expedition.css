@@ -2,6 +2,9 @@
 .offer { display: grid; gap: 0.4rem; padding-top: 0.75rem; border-top: 1px solid #5a432f }
 .offer > button:not(.link) { min-height: 2.6rem; border: 1px solid var(--lamplight); background: #3a291c; color: var(--lamplight); font-weight: 600 }
 .offer > button.link { justify-self: center; color: #c3b092; font-size: 0.9rem; text-decoration: underline }
+
+/* Someone who's in the middle of an expedition needs its button in sight more than the steps. */
+main:has(.progress) .steps { display: none }
 .progress { display: flex; flex-wrap: wrap; justify-content: center; gap: 0 0.9rem; text-align: center }
 .progress small { flex-basis: 100%; color: #c3b092; font-size: 0.9rem }
 .caution { padding: 0.35rem 0.7rem; border-radius: 8px; background: #4a3420; color: var(--bad); font-size: 0.9rem }
@@ -10,7 +13,7 @@
 .bests dt { color: #c3b092; font-size: 0.8rem; font-weight: 400 }
 .bests dd { margin: 0; font: 600 1.3rem/1.2 var(--font-heading) }
 
-.standing { display: flex; gap: 0.7rem; margin: 0 0.5rem 0 0; padding: 0.3rem 0.8rem; border-radius: 1rem; background: #4a3420; white-space: nowrap }
+.standing { display: flex; flex-wrap: wrap; gap: 0 0.7rem; margin: 0 0.5rem 0 0; padding: 0.3rem 0.8rem; border-radius: 1rem; background: #4a3420; white-space: nowrap }
 .standing b { color: var(--lamplight) }
 
 /* The points share the verdict's line, so that the board stays put. */
@@ -19,6 +22,8 @@
 .award { display: inline-flex; align-items: center; gap: 0.3rem; padding: 0 0.55rem; border-radius: 1rem; background: #4a3420; font-size: 0.9rem; line-height: 1.6; white-space: nowrap }
 .award.won { background: var(--lamplight); color: var(--outline) }
 
+.give-up { display: grid }
+
 .total { display: flex; flex-wrap: wrap; align-items: center; gap: 0 1rem }
 .total b { color: var(--lamplight); font: 700 3.2rem/1 var(--font-heading) }
 .total .award { font-size: 1.05rem }
@@ -26,5 +31,5 @@
 /* In a narrow header, the town and the score take the title's place. */
 @media (max-width: 62rem), (max-height: 32rem) {
   header:has(.standing) h1 { position: absolute; clip-path: inset(50%) }
-  .standing { margin-inline-end: auto; font-size: 0.9rem }
+  .standing { margin-inline-end: auto; font-size: 0.9rem; line-height: 1.25 }
 }

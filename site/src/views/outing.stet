@@ -24,8 +24,10 @@ pub view GiveUp() {
   if game.outing is none {
     <button class="ghost" on.click={game.leave()}>"Give up"</button>
   } else {
-    <button class="ghost" aria-describedby="stakes" on.click={game.forfeit()}>"Give up"</button>
-    <p id="stakes" class="hint">"Giving up forfeits this town, for 0 points."</p>
+    <div class="give-up">
+      <p id="stakes" class="hint">"Giving up forfeits this town, for 0 points."</p>
+      <button class="ghost" aria-describedby="stakes" on.click={game.forfeit()}>"Give up"</button>
+    </div>
   }
 }
 

@@ -1,9 +1,10 @@
 import test_tabs { BrowserTab, css, wait }
 import ../playing {
-  attribute, press_for_town, begun_town, bests, clear_town, dig, find_true_patch, heading, mark,
-  noted_digs, open_game, press_main_button, read_plans, set_out, standing,
+  attribute, open_after, press_for_town, begun_town, bests, clear_town, dig, find_true_patch,
+  heading, mark, noted_digs, open_game, press_main_button, read_plans, set_out, standing,
 }
 import ../rules/builder { Address }
+import ../rules/expedition { Ending }
 import ../rules/grid
 import ../rules/shaft { Outcome }
 
@@ -153,4 +154,20 @@ test "a single town has no score, and no warning of a forfeit" {
   expect standing(tab) == "" and not tab.has_text(css("body"), "forfeit")
   clear_town(tab)
   expect award(tab) == "" and tab.is_focused("Go deeper: 4 floors")
+}
+
+// The second click lands on whatever has taken the button's place.
+test "the second half of a double click doesn't forfeit a town, begin one or skip the summary" {
+  set_time_limit(3m)
+  tab = open_after(List.filled(6, Ending.forfeited))
+  tab.click("Continue the expedition")
+  (width, height) = each((1280, 720), (844, 390), (390, 664))
+  tab.resize(width, height)
+  tab.double_click("Give up")
+  expect heading(tab) == "Town 7 forfeited"
+  tab.double_click("Next town: 3 floors")
+  expect heading(tab) == "Floor 1 of 3" and standing(tab) == "Town 8 of 8, Score 0"
+  tab.click("Give up")
+  tab.double_click("See the summary")
+  expect heading(tab) == "The expedition is over"
 }
