@@ -10,6 +10,7 @@ import ./rules/round { Pace }
 live saved = storage.slot("expeditions", Ledger(), shows_notice: false)
 
 pub live ledger = @saved.value
+pub live begun_town = @ledger.latest?.begun
 pub live is_unsaved = @saved.has_failed
 
 pub fn start(pace: Pace, drawn: DealtNumber) -> Expedition? {

@@ -1,8 +1,8 @@
 // An expedition in several tabs at once, and in a browser that won't save.
 import test_tabs { BrowserTab, css }
 import ./playing {
-  bests, clear_town, dig, find_true_patch, heading, noted_digs, open_game, press_main_button,
-  read_plans, reload, set_out, standing,
+  begun_town, press_for_town, bests, clear_town, dig, find_true_patch, heading, noted_digs,
+  open_game, open_only_on, press_main_button, read_plans, reload, set_out, standing,
 }
 
 with test_tabs
@@ -116,6 +116,32 @@ test "a summary is still there once another tab has started afresh, and can't re
   expect first.is_visible("Continue the expedition")
   clear_town(second)
   expect standing(second) == "Town 1 of 8, Score 30"
+}
+
+test "a link to the town that's begun warns, and then forfeits it, but no other link does" {
+  first = set_out()
+  (answer, is_same) = (find_true_patch(first), each(true, false))
+  floors = if is_same { 3 } else { 4 }
+  second = open_game("/?town={begun_town(first).number}&floors={floors}&pace=stroll")
+  expect second.is_visible("Your expedition has begun this town. A second look forfeits it.")
+    == is_same
+  second.click("Follow the hen")
+  clear_town(second)
+
+  dig(first, answer)
+  expect first.is_visible(unscored) == is_same
+  expect standing(first) == if is_same { "Town 1 of 8, Score 0" } else { "Town 1 of 8, Score 30" }
+}
+
+test "the town that's begun isn't dealt as a single town, even if it's the last one undug" {
+  set_time_limit(2m)
+  first = set_out()
+  plans = read_plans(first)
+  second = open_game()
+  press_for_town(second, "Follow the hen", begun_town(first))
+  expect read_plans(second) != plans
+  dig(first, open_only_on(plans, [0, 1, 2])[0])
+  expect standing(first) == "Town 1 of 8, Score 30"
 }
 
 test "if the browser won't save, a whole expedition goes on in its tab, with a warning" {

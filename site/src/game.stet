@@ -122,7 +122,16 @@ fn frame_time() -> Int {
   (await Window.next_frame()).to_int() else panic("a frame has no time")
 }
 
+// Starts a single town. If it's the one that an expedition has begun, that would be a second look.
 pub fn start(destination: Address, chosen_pace: Pace) {
+  if expeditions.ledger.latest is some(now) and now.begun == destination {
+    _ = expeditions.forfeit(now)
+  }
+
+  go_down(destination, chosen_pace)
+}
+
+fn go_down(destination: Address, chosen_pace: Pace) {
   leave()
   @visited = destination
   @round = Round(destination.depth, chosen_pace)
@@ -137,7 +146,8 @@ fn draw_number() -> DealtNumber {
 pub fn start_new(depth: Depth) {
   drawn = Address { number: draw_number(), depth }
   settings.set_depth(depth)
-  start(notebook.journal.next_undug(drawn) else drawn, @pace else settings.pace)
+  begun: List<Address> = if expeditions.begun_town is some(taken) { [taken] } else { [] }
+  start(notebook.journal.next_undug(drawn, besides: begun) else drawn, @pace else settings.pace)
 }
 
 // If another tab has one under way, she's taken to the first screen, which shows it.
@@ -154,7 +164,7 @@ pub fn go_on(seen: Expedition) {
 
 fn enter(now: Expedition) {
   if now.begun is some(destination) {
-    start(destination, now.pace)
+    go_down(destination, now.pace)
     @outing = Outing { dealt: now }
   } else {
     leave()

@@ -3,6 +3,7 @@ import browser
 import icons { Icon }
 import router
 import widgets/toasts
+import ../expeditions
 import ../game
 import ../notebook
 import ../rules/invitation { Invitation }
@@ -19,6 +20,9 @@ pub view Invited(sent: Invitation) {
       " You've dug there before, so it won't go in your notes."
     }
   </p>
+  if expeditions.begun_town == @address {
+    <p class="caution">"Your expedition has begun this town. A second look forfeits it."</p>
+  }
   <button class="primary" autofocus on.click={accept(sent)}>"Follow the hen"</button>
   <button class="ghost" on.click={forget_link()}>"Choose my own town"</button>
 }
