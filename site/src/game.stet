@@ -139,9 +139,7 @@ fn go_down(destination: Address, chosen_pace: Pace) {
   Window.scroll("html", 0, 0)
 }
 
-fn draw_number() -> DealtNumber {
-  builder.first_dealt + Random.below(builder.last_number - builder.first_dealt + 1)
-}
+fn draw_number() -> DealtNumber { builder.first_dealt + Random.below(builder.dealt_count) }
 
 pub fn start_new(depth: Depth) {
   drawn = Address { number: draw_number(), depth }
@@ -152,7 +150,11 @@ pub fn start_new(depth: Depth) {
 
 // If another tab has one under way, she's taken to the first screen, which shows it.
 pub fn start_expedition(chosen_pace: Pace) {
-  if expeditions.start(chosen_pace, draw_number()) is some(started) { enter(started) } else { leave() }
+  if expeditions.start(chosen_pace, draw_number()) is some(started) {
+    enter(started)
+  } else {
+    leave()
+  }
 }
 
 // If another tab has moved on from `seen`, the page only catches up, since the button that she

@@ -145,7 +145,10 @@ pub fn open_after(endings: [Ending]) -> BrowserTab {
   var ledger = Ledger()
   var seen = ledger.start(:trot, 1000, Journal {})
   for i, ending in endings {
-    if i > 0 { seen = ledger.go_on(seen else panic("it has gone"), 1000, Journal {}) }
+    if i > 0 {
+      seen = ledger.go_on(seen else panic("it has gone"), 1000, Journal {})
+    }
+
     seen = ledger.end_town(seen else panic("it has gone"), ending)
   }
 

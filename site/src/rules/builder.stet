@@ -15,6 +15,7 @@ import ./town { Depth, Landmark, LandmarkKind, Town }
 // Towns with lower numbers are never dealt, so the first screen can use one as its example.
 pub const first_dealt = 1000
 pub const last_number = 9999
+pub const dealt_count = last_number - first_dealt + 1
 
 pub type TownNumber = Int where 1 <= it <= last_number
 pub type DealtNumber = Int where first_dealt <= it <= last_number

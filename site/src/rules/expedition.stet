@@ -83,7 +83,9 @@ pub fn Expedition.new(serial: Int, pace: Pace, score_to_beat: Int) -> Expedition
 pub fn Expedition.is_finished(self) -> Bool { @legs.size == town_count }
 
 pub fn Expedition.score(self) -> Int {
-  claim result == @legs.sum(leg => leg.points())
+  claim result
+    == 10 * @legs.sum(leg => if leg.ending == :clear { leg.address.depth } else { 0 })
+      + 5 * @legs.sum(leg => if leg.ending == :close { leg.address.depth } else { 0 })
 
   @legs.sum(leg => leg.points())
 }

@@ -19,6 +19,10 @@ pub fn Journal.record(edit self, take dig: Dig) {
   if not @has_dug(dig.address) { @digs.push(dig) }
 }
 
+spec fn steps_between(from: Int, to: Int) -> Int {
+  if to >= from { to - from } else { to - from + builder.dealt_count }
+}
+
 // The first town that she hasn't dug, counting on from this one and starting again after the last.
 // It also passes over those in `besides`.
 pub fn Journal.next_undug(self, from: Address, besides: [Address] = []) -> Address? {
@@ -39,7 +43,16 @@ pub fn Journal.next_undug(self, from: Address, besides: [Address] = []) -> Addre
   }
 
   var address = from
-  for _ in builder.first_dealt..=builder.last_number {
+  for step in 0..builder.dealt_count {
+    invariant if from.number >= builder.first_dealt {
+      address.number >= builder.first_dealt
+        and steps_between(from.number, address.number) == step % builder.dealt_count
+        and every number in builder.first_dealt..=builder.last_number {
+          passed = Address { number, depth: from.depth }
+          steps_between(from.number, number) >= step or @has_dug(passed) or besides.has(passed)
+        }
+    }
+
     if not @has_dug(address) and not besides.has(address) { return address }
     address.number = TownNumber.of(address.number + 1) else builder.first_dealt
   }

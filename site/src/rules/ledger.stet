@@ -36,6 +36,12 @@ pub type Ledger {
     }
   }
   claim every method { keeps_results(old self, self) }
+  // No move gives back a look that's spent.
+  claim every method {
+    every seen: Expedition {
+      if is_spent(old self, seen) { is_spent(self, seen) }
+    }
+  }
 
 pub Ledger is Json
 
@@ -48,6 +54,13 @@ spec fn keeps_results(was: Ledger, now: Ledger) -> Bool {
         and later.legs.size >= earlier.legs.size
         and later.legs[..earlier.legs.size] == earlier.legs
     }
+}
+
+// The town that was begun in `seen` has since been drilled, forfeited or abandoned.
+spec fn is_spent(ledger: Ledger, seen: Expedition) -> Bool {
+  ledger.started_count > seen.serial
+    or (ledger.started_count == seen.serial
+      and if ledger.latest is some(now) { now.legs.size > seen.legs.size })
 }
 
 pub fn Ledger.new() -> Ledger {
@@ -89,6 +102,7 @@ pub fn Ledger.go_on(
   journal: Journal,
 ) -> Expedition? {
   claim (result is none) == (old @latest != seen)
+  claim if result is not none and seen.begun is not none { is_spent(self, seen) }
   claim if result is some(now) {
     @latest == now
       and now.serial == seen.serial
@@ -113,6 +127,9 @@ pub fn Ledger.go_on(
 // Ends the town that was begun in `seen`, and gives the expedition as it then stands. That's none
 // if the town has already been drilled, forfeited or abandoned.
 pub fn Ledger.end_town(edit self, seen: Expedition, ending: Ending) -> Expedition? {
+  // A look scores at most once.
+  claim if result is not none { not is_spent(old self, seen) and is_spent(self, seen) }
+
   claim (result is none) == (old @latest != seen or seen.begun is none)
   claim if result is some(now) {
     @latest == now
