@@ -12,11 +12,11 @@
 
 .shafts ol {
   --sky: max(3.6rem, 14cqw);
-  --storey: clamp(0.8rem, min(7cqw, (100svh - var(--header) - var(--sky) - 7.5rem) / 7), 2.9rem);
+  --floor: clamp(0.8rem, min(7cqw, (100svh - var(--header) - var(--sky) - 7.5rem) / 7), 2.9rem);
   display: grid;
   grid-template-columns: repeat(8, minmax(0, 1fr));
   gap: 0.9cqw;
-  min-height: calc(var(--sky) + 7 * var(--storey) + 4rem);
+  min-height: calc(var(--sky) + 7 * var(--floor) + 4rem);
   margin: 0;
   padding: 0 1.5cqw;
   background:
@@ -33,17 +33,17 @@
 .sky svg { width: calc(var(--sky) * 0.56); overflow: visible }
 .white-flag { fill: #fffaf0; stroke: var(--outline); stroke-width: 1.8; stroke-linejoin: round }
 
-.storeys { position: relative; display: grid; gap: 1px; width: 100%; overflow: hidden; border-radius: 0 0 8px 8px }
-.storeys > span { display: grid; place-items: center; height: var(--storey); background: color-mix(in oklab, var(--ink) 52%, #1c120c) }
-.storeys::after { content: ""; position: absolute; inset: 0 42%; background: var(--bore); transform-origin: top; animation: sink 0.9s ease-out }
+.floors { position: relative; display: grid; gap: 1px; width: 100%; overflow: hidden; border-radius: 0 0 8px 8px }
+.floors > span { display: grid; place-items: center; height: var(--floor); background: color-mix(in oklab, var(--ink) 52%, #1c120c) }
+.floors::after { content: ""; position: absolute; inset: 0 42%; background: var(--bore); transform-origin: top; animation: sink 0.9s ease-out }
 
 /* Each ending has its own shaft, as well as its own color and seal. */
 .ended-clear { --tone: var(--good); --bore: #9fd8f5 }
-.ended-clear .storeys > span::before { content: ""; width: 68%; height: 58%; border-radius: 35% 35% 2px 2px; background: #fff6dd }
+.ended-clear .floors > span::before { content: ""; width: 68%; height: 58%; border-radius: 35% 35% 2px 2px; background: #fff6dd }
 .ended-close { --tone: var(--lamplight); --bore: repeating-linear-gradient(135deg, var(--lamplight) 0 4px, #150d08 4px 8px) }
 .ended-missed { --tone: var(--bad); --bore: #6b625a }
 .ended-forfeited { --tone: #c3b092; --bore: none }
-.ended-forfeited .storeys > span { border: 1px dashed #8a7358; background: color-mix(in oklab, var(--ink) 14%, #1c120c) }
+.ended-forfeited .floors > span { border: 1px dashed #8a7358; background: color-mix(in oklab, var(--ink) 14%, #1c120c) }
 
 .seal { display: grid; place-items: center; width: 1.5em; height: 1.5em; border-radius: 50%; background: var(--tone); color: var(--outline) }
 .seal svg { width: 1em; height: 1em; stroke-width: 3 }

@@ -31,7 +31,7 @@ view Shaft(number: Int, leg: Leg) {
       {number}
       <svg viewBox="-24 -48 48 48"><Headframe ending={leg.ending}/></svg>
     </span>
-    <span class="storeys">
+    <span class="floors">
       for level in 0..leg.address.depth { <span class="level-{level}"></span> }
     </span>
     <Seal ending={leg.ending}/>

@@ -48,11 +48,11 @@ test "the eight shafts stand side by side, each as deep as its town, on a phone 
   for (width, height) in [(320, 568), (390, 664), (844, 390), (820, 1100), (1280, 720)] {
     tab.resize(width, height)
     wait(1s)
-    boxes = tab.bounding_boxes(css(".storeys"))
-    storey = boxes[0].height / 3.0
+    boxes = tab.bounding_boxes(css(".floors"))
+    floor_height = boxes[0].height / 3.0
     for i, box in boxes {
       expect box.y == boxes[0].y and box.width > 24.0
-      expect (box.height - storey * F64(depths[i])).abs() < 3.0
+      expect (box.height - floor_height * F64(depths[i])).abs() < 3.0
       expect i == 0 or box.x > boxes[i - 1].x + boxes[i - 1].width
     }
 
