@@ -1,5 +1,7 @@
 // The words and buttons beside the board while the drill goes down, and once it has stopped.
 import icons { Icon }
+import widgets/floating
+import widgets/tooltips
 import ../game
 import ../rules/grid { Cell }
 import ../rules/shaft
@@ -41,6 +43,8 @@ pub view Drilling(mark: Cell) {
       for level in 0..game.town.depth() { <LogRow level={level} mark={mark}/> }
     </ol>
     if game.is_finished {
+      // A tip goes with the log, so it can't cover the next town's plans.
+      <tooltips.Tooltips placement={floating.Placement { side: :left, align: :center }}/>
       <StackHint/>
       if game.outing is none {
         <button class="ghost" on.click={game.leave()}>"Change the floors or the glance"</button>
@@ -108,7 +112,7 @@ view LogRow(level: Int, mark: Cell) {
     </label>
     <button
       class="ghost icon"
-      title={if @is_alone { "Tick every floor" } else { "Show this floor alone" }}
+      data-tip={if @is_alone { "Show all" } else { "Show alone" }}
       aria-pressed={@is_alone}
       disabled={not game.is_finished}
       on.click={game.toggle_alone(level)}
