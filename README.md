@@ -21,6 +21,13 @@ It's written in Stet, whose pages are experimental. It has only been tried in Ch
     stet prove          # proves the claims
     stet release        # writes the site to site/dist
 
+## An open question
+
+A link to the very town that an expedition has begun would be a second look at it. Links aren't
+meant to affect an expedition, but rule 9 has to hold, so the page warns of it, and following that
+one link forfeits the town. Should the link be refused instead? The page never shows a begun town's
+number, so this should be very rare.
+
 ## The rules that it keeps
 
 1. Exactly one connected patch of cells is open on every level, and all of it is in a room on
@@ -51,6 +58,8 @@ Where the brief was silent:
   speaks of a false patch if the shaft was in one.
 - The hint under the log only counts false patches if some are red. With one floor ticked it says
   that's the floor alone, and with several that leave none, that what's open joins the true patch.
+- A floor that's ticked alone is drawn as its plan, however it came to be alone. The first sheet of
+  a drill is still a tracing.
 - A dig is noted when the drill starts. A town that you give up, or dig again, isn't noted. Your
   first dig in a town counts, even if you gave up and had a second look before it.
 - If the browser won't save, the game goes on, and the page says so between rounds.
@@ -82,7 +91,24 @@ each result sets the points and the next town's floors, which stay within 3 to 7
 - It's finished once its eighth town is drilled or forfeited. Each glance has its own best, which
   starts at 0, and only a finished expedition with a higher total replaces it.
 - Single towns, links and erasing the notes leave the expedition and the bests alone, and an
-  expedition leaves your choices alone.
+  expedition leaves your choices alone. A single town is never the one that's begun, unless a link
+  asks for it (see the open question) or all the others are dug.
+
+Where the ticket was silent:
+
+- "Give up" warns with a line above it and doesn't ask, since a question would cover the plan.
+- Between towns, the main button follows other tabs. If one has begun a town, it gives the same
+  warning as the first screen, and names the floors that follow that forfeit.
+- Other tabs show a result as soon as it's saved, as their notes do, even while the drill goes down.
+- "Start another expedition" keeps the glance of the last one. If another tab already has one under
+  way, it leads to the first screen.
+- The first screen links to the last summary until the next expedition starts. While one is under
+  way it leaves out the three steps, to make room. A link's first screen has no expedition on it.
+- A town that was only given up, alone or in an earlier expedition, isn't in the notes, and may by
+  chance be dealt again.
+- Rules 9 and 10 rest on the browser's storage. What it wouldn't save is lost at a reload, or when
+  another tab saves. It has no lock, so of two moves that tabs make within milliseconds, one may be
+  lost.
 
 ### When the notes name a weakest part
 
@@ -127,8 +153,18 @@ These cover calls that return, and don't rule out a panic. No proof covers what'
   mark can't change once the drill has started. Measuring the time is only tested.
 - **A second dig in a town doesn't change the journal,** and a first one is added to its end. The
   page only notes a dig as a drill starts, and only erases the notes after a yes. Nothing else
-  writes to the browser's storage, but for the three choices. That the dig has the right town and
-  floors, and is saved beside the earlier ones, is only tested.
+  writes to the browser's storage, but for the three choices and an expedition's moves. That the dig
+  has the right town and floors, and is saved beside the earlier ones, is only tested.
+- **An expedition's points and floors follow the table,** from 3 floors and for at most eight towns,
+  and its score is the sum of its points. That a verdict is counted as the right row is only tested.
+- **An expedition never has a town twice,** and only deals one from the notes if no other of that
+  depth is left. That the page deals from your own notes is only tested.
+- **A town scores at most once, and not after it's been forfeited or abandoned,** in whatever order
+  tabs move. No move changes an earlier result or the glance, and continuing forfeits a town that's
+  begun. The page only scores a town as a drill starts, and only abandons after a yes. That it shows
+  each town once, and only lets the tab that began a town drill it, is only tested.
+- **No move lowers a best.** One only changes as an expedition at its glance finishes with a higher
+  total, and exactly then is that a new best. That the summary says so is only tested.
 - **The notes' figures are the journal's true counts,** by part, by floor and of clear digs, and a
   percentage is within half a point. Early, middle and late are as described above.
 - **A weakest part is named exactly when the rule above says so,** which keeps rule 7. Its bar is
@@ -137,7 +173,8 @@ These cover calls that return, and don't rule out a panic. No proof covers what'
   taking that apart, are only tested.
 - **A link only counts as copied if the browser said so.** What the page says then is only tested.
 
-The proofs about when the page notes, erases or copies rest on Stet's experimental model of a page.
+The proofs about when the page notes, erases, scores, abandons or copies rest on Stet's experimental
+model of a page.
 
 ## What's only tested
 
@@ -151,11 +188,14 @@ The proofs about when the page notes, erases or copies rest on Stet's experiment
 - Rule 5. A fingerprint for each depth pins the landmarks, rooms and streets of all 49,995 towns.
   Page tests open a few old links, and check that the browser builds the same towns.
 - Rule 6. A test measures the board at each stage in 74 windows, the smallest being 320 by 450 and
-  568 by 280. Another presses each button after a round, and looks for anything on top of the next
-  plan.
+  568 by 280, and another does so for an expedition's chase and verdict. A third presses each button
+  after a single town, and looks for anything on top of the next plan.
 - All that's drawn and said. The page tests play by reading the plans out of the SVG, and check the
   stack, the false patches, the cutaway, the drill's log and the notes against them, mostly in towns
   of three floors and of seven. The hint is read for every pile of sheets in a town of each depth.
+- Expeditions on the page: whole games, reloads in the chase, the marking and the drill, two tabs, a
+  browser that won't save, that no result shows early, and that single towns leave them alone. Three
+  tabs' random moves are compared with a plain model, and the summary is measured in five windows.
 - The false patches of any pile of sheets. These and the verdicts are compared with a plain model,
   in a sample of towns.
 - How often a player with no weak part is told of one. A test counts every way that her ten digs can
@@ -173,10 +213,11 @@ accepts the sounds of a round.
 | In site/ | What it has |
 |-|-|
 | src/rules/ | The rules and their claims, with no vars or views. Start with town.stet |
-| src/game.stet, settings.stet, notebook.stet | The state of a round, and what's saved |
+| src/game.stet, settings.stet, notebook.stet, expeditions.stet | The state of a round, and what's saved |
 | src/views/ | The drawings and the panels, with their page tests |
 | styles/ | The style sheets, on top of Stet's look |
 
-The page uses Stet's look, icons, dialog and toasts. It leaves out extra/data_table, since the notes
-are charts and the drill's log is a list in the order of the floors, with nothing to sort or filter.
-It leaves out widgets/shortcuts, since the only keys belong to the board while it has the focus.
+The page uses Stet's look, icons, dialog, toasts and tooltips. It leaves out extra/data_table, since
+the notes and an expedition's summary are charts, and the drill's log is a list in the order of the
+floors, with nothing to sort or filter. It leaves out widgets/shortcuts, since the only keys belong
+to the board while it has the focus.
