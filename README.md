@@ -7,6 +7,7 @@ as the drill goes down.
 
 - Choose 3 to 7 floors, and a glance of 10, 6 or 3 seconds.
 - Mark a square by clicking it, or with the arrow keys. Enter starts the drill.
+- If a plan has gone by unseen, "Start over" takes you back to the top of a single town.
 - Afterward, untick a floor to lift its sheet and see the false patch that it ruled out. The button
   on its row shows that floor alone, with its streets and signs, and a second press ticks them all.
 - An expedition is a whole game: eight towns that follow your level, a score, and a best to beat.
@@ -23,10 +24,9 @@ It's written in Stet, whose pages are experimental. It has only been tried in Ch
 
 ## An open question
 
-A link to the very town that an expedition has begun would be a second look at it. Links aren't
-meant to affect an expedition, but rule 9 has to hold, so the page warns of it, and following that
-one link forfeits the town. Should the link be refused instead? The page never shows a begun town's
-number, so this should be very rare.
+Should an expedition have "Start over"? Its ticket offers it beside "Give up" and makes no
+exception, but in an expedition it would be a second look at a town that scores, and rule 9 has to
+hold. So only single towns have it. An expedition could have it at the price of forfeiting the town.
 
 ## The rules that it keeps
 
@@ -47,6 +47,8 @@ number, so this should be very rare.
 9. An expedition's town scores only on your one look at it, and at most once. Nothing on the page
    wins you a second look or takes back a result.
 10. An expedition's score is always the sum of its towns' points, and a best never falls.
+11. Starting over gives the very same plans and landmarks, and never changes your saved choices.
+12. A dig after starting over never changes the notes.
 
 Where the brief was silent:
 
@@ -60,14 +62,32 @@ Where the brief was silent:
   that's the floor alone, and with several that leave none, that what's open joins the true patch.
 - A floor that's ticked alone is drawn as its plan, however it came to be alone. The first sheet of
   a drill is still a tracing.
-- A dig is noted when the drill starts. A town that you give up, or dig again, isn't noted. Your
-  first dig in a town counts, even if you gave up and had a second look before it.
+- A dig is noted when the drill starts. A town that you give up, start over or dig again isn't
+  noted. Your first dig in a town counts, even if you gave up and had a second look before it.
 - If the browser won't save, the game goes on, and the page says so between rounds.
 - The clock stops while the tab is hidden.
 - It's a game for the eye, and needn't be playable by ear. A screen reader is given each plan's
   rooms, but not its landmarks or streets, nor where the true patch was.
 - A town is built from its number and depth, so a change to the builder could move old links. The
   fingerprints in builder.tests then fail, and shouldn't be updated just to pass.
+
+### Starting over
+
+During a single town's chase, and while you're marking, "Start over" is beside "Give up". It doesn't
+ask first, and you can press it as often as you like until the drill starts.
+
+- It takes you to the dark second before floor 1 of the same town, at the same glance, and every
+  floor has its full time again. Your mark is gone, and the main button has the focus.
+- A dig after any press of it isn't noted, and its verdict says so. That holds for this visit only:
+  your next town, or a later visit to this one, is noted as usual.
+
+Where the ticket was silent:
+
+- To keep rule 9, it isn't offered in an expedition's town, nor in a single town while another tab's
+  expedition happens to have begun that very town.
+- Where it's offered, the chase says that only starting over shows a plan again.
+- A town that you started over and dug isn't in the notes, so it may by chance be dealt again, alone
+  or in an expedition. The verdict's main button passes over it, as it does a noted one.
 
 ### Expeditions
 
@@ -87,12 +107,16 @@ each result sets the points and the next town's floors, which stay within 3 to 7
   reload or from another tab. The page warns of both, and merely opening it changes nothing.
 - One expedition is saved at a time, and all your tabs share it. Between towns you can take a break,
   and then continue or abandon it. Abandoning asks first.
+- While it waits between towns, "Continue the expedition" is the first screen's main button, with
+  the focus. At all other times, including while a town is begun, that's "Follow the hen".
 - A dig in a town that was forfeited or abandoned elsewhere is noted, but scores nothing.
 - It's finished once its eighth town is drilled or forfeited. Each glance has its own best, which
   starts at 0, and only a finished expedition with a higher total replaces it.
 - Single towns, links and erasing the notes leave the expedition and the bests alone, and an
   expedition leaves your choices alone. A single town is never the one that's begun, unless a link
-  asks for it (see the open question) or all the others are dug.
+  asks for it or all the others are dug.
+- A link is never refused, and that's settled. One to the very town that's begun would be a second
+  look, so the page warns of it, and following that one link forfeits the town.
 
 Where the ticket was silent:
 
