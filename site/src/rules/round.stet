@@ -50,15 +50,27 @@ pub type Round {
   pub readonly stage: Stage,
   // How long this stage has gone on.
   pub readonly elapsed: Int,
+  // If so, some floors may have had more looks than others.
+  pub readonly has_started_over: Bool = false,
 }
   claim if @stage is :falling(level) | :looking(level) | :drilling(_, level) { 0 <= level < @depth }
   claim @elapsed >= 0
   // No plan is up for longer than the pace allows.
   claim if @stage is :looking(_) { @elapsed < @pace.glance }
+  // No move goes back to an earlier stage without the round knowing it, and it never forgets.
+  claim every method {
+    if old @has_started_over or place(@stage, @depth) < place(old @stage, old @depth) {
+      @has_started_over
+    }
+  }
+  // Once the drill has started, nothing moves the mark or takes the dig back.
+  claim every method {
+    if (old @stage).drilled() is some(mark) { @stage.drilled() == mark }
+  }
 
 pub fn Round.new(depth: Depth, pace: Pace) -> Round {
   claim result.stage == :falling(0) and result.depth == depth and result.pace == pace
-  claim result.elapsed == 0
+  claim result.elapsed == 0 and not result.has_started_over
 
   Round { depth, pace, stage: :falling(0), elapsed: 0 }
 }
@@ -104,6 +116,7 @@ pub fn Round.pass_time(edit self, milliseconds: Size) {
   claim if @stage != old @stage { @elapsed == 0 and @stage is not :marking(some(_)) }
 
   claim @depth == old @depth and @pace == old @pace
+  claim @has_started_over == old @has_started_over
   claim @stage.drilled() == (old @stage).drilled()
 
   allowed = @time_allowed() else return
@@ -113,6 +126,7 @@ pub fn Round.pass_time(edit self, milliseconds: Size) {
 // The player may leave a floor early. A second press lands in the fall, and so does nothing.
 pub fn Round.hurry(edit self) {
   claim @depth == old @depth and @pace == old @pace
+  claim @has_started_over == old @has_started_over
   claim if old @stage is :looking(_) {
     place(@stage, @depth) == place(old @stage, @depth) + 1
       and @elapsed == 0
@@ -126,14 +140,30 @@ pub fn Round.hurry(edit self) {
 
 pub fn Round.mark(edit self, cell: Cell) {
   claim @depth == old @depth and @pace == old @pace
+  claim @has_started_over == old @has_started_over
   claim if old @stage is :marking(_) { @stage == :marking(cell) } else { self == old self }
 
   if @stage is :marking(_) { @stage = :marking(cell) }
 }
 
+// Until the drill starts, the player may go back to the dark before the first floor.
+pub fn Round.start_over(edit self) {
+  claim @depth == old @depth and @pace == old @pace
+  claim if old @stage is :falling(_) | :looking(_) | :marking(_) {
+    @stage == :falling(0) and @elapsed == 0 and @has_started_over
+  } else {
+    self == old self
+  }
+
+  if @stage.drilled() is not none { return }
+  @has_started_over = true
+  @enter(:falling(0))
+}
+
 // Gives the mark if this call started the drill.
 pub fn Round.drill(edit self) -> Cell? {
   claim @depth == old @depth and @pace == old @pace
+  claim @has_started_over == old @has_started_over
   claim if old @stage is :marking(some(mark)) {
     result == mark and @stage == :drilling(mark, 0) and @elapsed == 0
   } else {

@@ -45,3 +45,30 @@ test "the drill needs a mark, starts once, and fixes the mark" {
   for _ in 0..3 { round.pass_time(1200) }
   expect round.stage == :finished(at("C7"))
 }
+
+test "starting over, at any stage before the drill, runs the whole round again" {
+  var round = Round(3, :sprint), fresh = Round(3, :sprint)
+  for _ in 0..each(0..=6) { round.pass_time(60_000) }
+  round.pass_time(700)
+  round.mark(at("C7"))
+  expect not round.has_started_over
+
+  round.start_over()
+  for _ in 0..30 {
+    expect (round.stage, round.elapsed) == (fresh.stage, fresh.elapsed) and round.has_started_over
+    round.pass_time(500)
+    fresh.pass_time(500)
+  }
+
+  expect round.stage == :marking(none)
+}
+
+test "it's too late to start over once the drill has started" {
+  var round = back_on_the_surface()
+  round.mark(at("C7"))
+  _ = round.drill()
+  for _ in 0..each(0..=3) { round.pass_time(1200) }
+  drilled = copy round
+  round.start_over()
+  expect round == drilled
+}
