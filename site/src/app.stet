@@ -34,6 +34,14 @@ claim before notebook.record(_) { Round.drill returned some(_) }
 claim before expeditions.abandon(_) { dialog.confirm returned true }
 claim before expeditions.record(_, _) { Round.drill returned some(_) }
 
+// A dig after starting over is neither noted nor scored.
+spec fn is_first_time_down() -> Bool {
+  every Round.drill(drilled) returned _ { not drilled.has_started_over }
+}
+
+claim before notebook.record(_) { is_first_time_down() }
+claim before expeditions.record(_, _) { is_first_time_down() }
+
 // Nothing else writes to the browser's storage, so there's no way around those.
 claim never uses Storage.set except [
   expeditions.abandon,

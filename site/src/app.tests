@@ -82,6 +82,34 @@ test "in a window of any shape, the board and the main button are in sight at ea
   expect tab.is_visible(css(".true-patch")) and board_in_each_window(tab) == boards
 }
 
+test "in a window of any shape, starting over and its verdict leave the board where it was" {
+  set_time_limit(5m)
+  address = Address { number: 4821, depth: 7 }
+  tab = enter_town(address)
+  wait(1300ms)
+  boards = board_in_each_window(tab)
+  tab.click("Start over")
+
+  // A false patch has the longest verdict.
+  _ = read_plans(tab)
+  dig(tab, builder.build(address).false_patches[6][0][0])
+  expect tab.has_text(css(".story"), "You started over") and board_in_each_window(tab) == boards
+}
+
+test "starting over from the foot of a small window brings the whole plan back into sight" {
+  // In the wider window, only the marking is tall enough to scroll.
+  (width, height, is_marking) = each((320, 450, false), (320, 450, true), (568, 280, true))
+  tab = enter_town(Address { number: 4821, depth: 3 })
+  tab.resize(width, height)
+  first = board_box(tab)
+  if is_marking { _ = read_plans(tab) }
+  tab.scroll_by(css("html"), 0, 500)
+  expect board_box(tab).y < first.y
+  tab.click("Start over")
+  wait(1300ms)
+  expect board_box(tab) == first and not tab.overflows_horizontally(css("html"))
+}
+
 test "in a window of any shape, an expedition's score and points leave the board where it was" {
   set_time_limit(5m)
   tab = open_after(List.filled(7, Ending.clear))

@@ -48,6 +48,10 @@ pub live town = builder.build(@address)
 pub live stage: Stage? = @round?.stage
 pub live pace: Pace? = @round?.pace
 pub live is_finished = @stage is some(:finished(_))
+pub live has_started_over = @round?.has_started_over else false
+
+// An expedition's town gets one look, even if this tab came to it as a single town.
+pub live may_start_over = @outing is none and expeditions.begun_town != @address
 
 // How much of its time the stage has used, from 0 to 1.
 pub live progress = progress_of(@round) else 0.0
@@ -179,6 +183,15 @@ pub fn hurry() {
   if edit @round is some(current) { current.hurry() }
 }
 
+pub fn start_over() {
+  claim never uses Storage.set
+
+  if @may_start_over and edit @round is some(current) {
+    current.start_over()
+    Window.scroll("html", 0, 0)
+  }
+}
+
 pub fn mark(cell: Cell) {
   if edit @round is some(current) { current.mark(cell) }
 }
@@ -188,6 +201,7 @@ pub fn drill() {
   if @stage is some(:marking(some(cell))) and @town.landmark_at(cell) is not none { return }
   edit current = @round else return
   drilled = current.drill() else return
+  if current.has_started_over { return }
 
   // The dig is written down at once, so that a reload can't take back a bad one.
   notebook.record(Dig { address: @address, slipped_levels: rock_levels(@town, drilled) })

@@ -33,6 +33,8 @@ main {
 :is(.story, .controls) p { margin: 0 }
 .controls button.primary { min-height: 3rem; font-size: 1.05rem; font-weight: 600 }
 button[aria-disabled="true"] { opacity: 0.5 }
+.ways-out { display: flex; flex-wrap: wrap; gap: 0.3rem }
+.ways-out > * { flex: 1 }
 .hint { color: #c3b092; font-size: 0.9rem; text-align: center }
 
 .steps { display: grid; gap: 0.5rem; margin: 0; padding-inline-start: 1.4rem; color: #dccbb0 }
@@ -65,6 +67,9 @@ button[aria-disabled="true"] { opacity: 0.5 }
 
   /* There's room for three lines, so that the board stays put from one stage to the next. */
   .story { align-content: start; min-height: var(--story) }
+
+  /* A verdict after starting over has a sentence more, which has to fit in the same room. */
+  .story:has(.unnoted) { gap: 0.3rem; font-size: clamp(0.8rem, 3.7vw, 0.9rem); line-height: 1.2 }
 
   /* The board leaves room for the main button, since the page scrolls to that when it gets the focus. */
   .scene:not(:has(.example)) { justify-self: center; width: min(100%, 100svh - var(--header) - var(--story) - 5rem) }

@@ -1,7 +1,9 @@
 // The words and buttons beside the board while the player follows the hen down.
 import icons { Icon }
 import ../game
-import ./outing { GiveUp }
+import ./ways_out { WaysOut }
+
+pub const main_button = "next-floor"
 
 pub view Chase(level: Int, is_lit: Bool) {
   live depth = game.town.depth()
@@ -9,12 +11,17 @@ pub view Chase(level: Int, is_lit: Bool) {
   <div class="story" role="status">
     <h2>"Floor {level + 1} of {@depth}"</h2>
     <p>
-      "Remember where the pale rooms lie among the landmarks. You won't see this plan again before you dig."
+      "Remember where the pale rooms lie among the landmarks. "
+      if game.may_start_over {
+        "Only starting over shows this plan again."
+      } else {
+        "You won't see this plan again before you dig."
+      }
     </p>
   </div>
   <div class="controls">
     // The button isn't disabled in the dark, since it would lose the focus.
-    <button class="primary" autofocus aria-disabled={not is_lit} on.click={game.hurry()}>
+    <button id={main_button} class="primary" autofocus aria-disabled={not is_lit} on.click={game.hurry()}>
       if level + 1 < @depth {
         <Icon name={icons.arrow_down}/>
         "Next floor"
@@ -23,6 +30,6 @@ pub view Chase(level: Int, is_lit: Bool) {
         "Climb back up"
       }
     </button>
-    <GiveUp/>
+    <WaysOut/>
   </div>
 }

@@ -15,6 +15,9 @@ pub view Drilling(mark: Cell) {
   <div class="story" role="status">
     if game.is_finished {
       <Verdict mark={mark}/>
+      if game.has_started_over {
+        <p class="unnoted">"You started over, so this dig isn't in your notes."</p>
+      }
       if game.outing is some(outing) { <Award outing={outing}/> }
     } else {
       <h2>"Drilling at {mark.name()}…"</h2>

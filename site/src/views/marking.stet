@@ -3,7 +3,7 @@ import icons { Icon }
 import ../game
 import ../rules/grid { Cell }
 import ../words
-import ./outing { GiveUp }
+import ./ways_out { WaysOut }
 
 pub view Marking(mark: Cell?) {
   live obstacle = if mark is some(cell) { game.town.landmark_at(cell) } else { none }
@@ -30,6 +30,6 @@ pub view Marking(mark: Cell?) {
         (some(cell), none) => "Your mark is at {cell.name()}."
       }
     </p>
-    <GiveUp/>
+    <WaysOut/>
   </div>
 }
