@@ -148,8 +148,10 @@ fn draw_number() -> DealtNumber { builder.first_dealt + Random.below(builder.dea
 pub fn start_new(depth: Depth) {
   drawn = Address { number: draw_number(), depth }
   settings.set_depth(depth)
-  begun: List<Address> = if expeditions.begun_town is some(taken) { [taken] } else { [] }
-  start(notebook.journal.next_undug(drawn, besides: begun) else drawn, @pace else settings.pace)
+
+  // The town that she's leaving isn't in the notes if she started it over.
+  taken = [expeditions.begun_town, @visited].filter_map(known => known)
+  start(notebook.journal.next_undug(drawn, besides: taken) else drawn, @pace else settings.pace)
 }
 
 // If another tab has one under way, she's taken to the first screen, which shows it.

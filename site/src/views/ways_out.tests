@@ -1,7 +1,8 @@
 import test_tabs { BrowserTab, css, wait }
 import ../playing {
   attribute, begun_town, cell_under, clear_town, dig, enter_town, filled_cells, heading, mark,
-  noted_digs, open_game, press_for_town, press_main_button, read_plans, set_out, standing,
+  noted_digs, open_game, open_only_on, press_for_town, press_main_button, read_plans, set_out,
+  standing,
 }
 import ../rules/builder { Address }
 import ../rules/grid { Cell }
@@ -199,4 +200,14 @@ test "a single town can't be started over while another tab's expedition has beg
   expect begun_town(other) == small_town and not single.is_visible("Start over")
   clear_town(other)
   expect standing(other) == "Town 1 of 8, Score 30" and single.is_visible("Start over")
+}
+
+test "the town that she has just dug isn't dealt next, even if it's the last one not in the notes" {
+  set_time_limit(2m)
+  tab = enter_town(small_town)
+  tab.click("Start over")
+  plans = read_plans(tab)
+  dig(tab, open_only_on(plans, [0])[0])
+  press_for_town(tab, "Try another town", small_town)
+  expect read_plans(tab) != plans
 }
