@@ -146,6 +146,16 @@ test "on a laptop or a phone, an expedition can be started or continued without 
   expect is_in_window(tab.bounding_box("Continue the expedition"), width, height)
 }
 
+test "back from a break, the expedition's button is in sight, even in the smallest windows" {
+  (width, height) = each((1366, 650), (390, 664), (320, 450), (568, 280))
+  tab = open_after([:clear])
+  tab.resize(width, height)
+  tab.click("Continue the expedition")
+  tab.click("Give up")
+  tab.click("Take a break")
+  expect is_in_window(tab.bounding_box("Continue the expedition"), width, height)
+}
+
 // `point_at` fails if something else is on top at that point.
 fn expect_uncovered(tab: BrowserTab) {
   for x in [2.0, 120.0, 240.0, 360.0, 478.0] {

@@ -11,6 +11,7 @@ live saved = storage.slot("expeditions", Ledger(), shows_notice: false)
 
 pub live ledger = @saved.value
 pub live begun_town = @ledger.latest?.begun
+pub live is_between_towns = @ledger.underway() is not none and @begun_town is none
 pub live is_unsaved = @saved.has_failed
 
 pub fn start(pace: Pace, drawn: DealtNumber) -> Expedition? {

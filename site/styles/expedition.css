@@ -1,6 +1,7 @@
 /* What an expedition adds to the first screen, the header and the verdict. */
 .offer { display: grid; gap: 0.4rem; padding-top: 0.75rem; border-top: 1px solid #5a432f }
-.offer > button:not(.link) { min-height: 2.6rem; border: 1px solid var(--lamplight); background: #3a291c; color: var(--lamplight); font-weight: 600 }
+.offer > button:not(.link, .primary) { min-height: 2.6rem; border: 1px solid var(--lamplight); background: #3a291c; color: var(--lamplight); font-weight: 600 }
+.controls:has(.offer > .primary) > button { min-height: 2.6rem; border: 1px solid #5a432f; background: #3a291c }
 .offer > button.link { justify-self: center; color: #c3b092; font-size: 0.9rem; text-decoration: underline }
 
 /* Someone who's in the middle of an expedition needs its button in sight more than the steps. */

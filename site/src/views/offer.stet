@@ -33,7 +33,14 @@ view Underway(now: Expedition) {
     <small>"{now.depth()} floors at a glance of {now.pace.glance / 1000} s"</small>
   </p>
   <ForfeitWarning now={now}/>
-  <button on.click={game.go_on(now)}><Icon name={icons.map}/>"Continue the expedition"</button>
+  <button
+    class.primary={expeditions.is_between_towns}
+    autofocus={expeditions.is_between_towns}
+    on.click={game.go_on(now)}
+  >
+    <Icon name={icons.map}/>
+    "Continue the expedition"
+  </button>
   <button class="link" on.click={abandon(now.serial)}>"Abandon the expedition"</button>
 }
 

@@ -1,8 +1,9 @@
 import test_tabs { BrowserTab, css, wait }
 import ../playing {
-  bests, clear_town, dig, find_true_patch, heading, mark, noted_digs, open_game, open_only_on,
-  press_main_button, read_plans, reload, set_out, shafts, standing,
+  bests, clear_town, dig, find_true_patch, heading, mark, noted_digs, open_after, open_game,
+  open_only_on, press_main_button, read_plans, reload, set_out, shafts, standing,
 }
+import ../rules/expedition { Ending }
 import ../rules/sketch { at }
 
 with test_tabs
@@ -118,6 +119,55 @@ test "a reload during the eighth drill loses neither the best nor the summary" {
   expect bests(tab) == [0, 460, 0] and tab.is_visible("Start an expedition")
   tab.click("See your last expedition")
   expect tab.texts(css(".total b")) == ["460"] and tab.is_visible("New best!")
+}
+
+fn is_main_button(tab: BrowserTab, label: Str) -> Bool {
+  tab.texts(css("main .primary")) == [label] and tab.is_focused(label)
+}
+
+test "between towns the main button continues the expedition, but not once a town is begun" {
+  tab = set_out()
+  clear_town(tab)
+  tab.click("Take a break")
+  expect is_main_button(tab, "Continue the expedition") and tab.is_visible("Follow the hen")
+  reload(tab)
+  expect is_main_button(tab, "Continue the expedition")
+  tab.press("enter")
+  expect heading(tab) == "Floor 1 of 4" and standing(tab) == "Town 2 of 8, Score 30"
+
+  wait(2s)
+  reload(tab)
+  expect is_main_button(tab, "Follow the hen") and tab.is_visible("Continue the expedition")
+}
+
+test "the main button follows another tab, so that Enter never forfeits its town" {
+  (first, second) = (set_out(), open_game())
+  expect is_main_button(second, "Follow the hen")
+  first.click("Give up")
+  expect is_main_button(second, "Continue the expedition")
+  press_main_button(first)
+  expect is_main_button(second, "Follow the hen")
+
+  second.press("enter")
+  clear_town(first)
+  expect standing(first) == "Town 2 of 8, Score 30" and standing(second) == ""
+}
+
+test "the hen has the main button on a link's screen, and once an expedition is over or abandoned" {
+  expect is_main_button(open_after(List.filled(8, Ending.clear)), "Follow the hen")
+  tab = open_after([:clear])
+  expect is_main_button(open_game("/?town=4540&floors=3&pace=trot"), "Follow the hen")
+  expect is_main_button(tab, "Continue the expedition")
+  tab.click("Abandon the expedition")
+  tab.click("Abandon")
+  expect is_main_button(tab, "Follow the hen")
+}
+
+test "turning a link down between towns leads to the expedition's button" {
+  tab = open_after([:clear])
+  tab.visit("/?town=4540&floors=3&pace=trot")
+  tab.click("Choose my own town")
+  expect is_main_button(tab, "Continue the expedition")
 }
 
 test "merely opening the page saves nothing" {

@@ -1,4 +1,5 @@
 // The words and buttons of the first screen.
+import ../expeditions
 import ../game
 import ../rules/round { Pace }
 import ../rules/town
@@ -21,7 +22,11 @@ pub view Welcome() {
     if sharing.received is some(sent) {
       <sharing.Invited sent={sent}/>
     } else {
-      <button class="primary" autofocus on.click={game.start_new(settings.depth)}>
+      <button
+        class.primary={not expeditions.is_between_towns}
+        autofocus={not expeditions.is_between_towns}
+        on.click={game.start_new(settings.depth)}
+      >
         "Follow the hen"
       </button>
       <DepthChoice/>
