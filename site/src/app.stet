@@ -36,7 +36,7 @@ claim before expeditions.record(_, _) { Round.drill returned some(_) }
 
 // A dig after starting over is neither noted nor scored.
 spec fn is_first_time_down() -> Bool {
-  every Round.drill(drilled) returned _ { not drilled.has_started_over }
+  any Round.drill(drilled) returned some(_) { not drilled.has_started_over }
 }
 
 claim before notebook.record(_) { is_first_time_down() }

@@ -157,7 +157,7 @@ pub fn Round.start_over(edit self) {
 
   if @stage.drilled() is not none { return }
   @has_started_over = true
-  @enter(:falling(0))
+  self = @at_start_of(:falling(0))
 }
 
 // Gives the mark if this call started the drill.
@@ -171,7 +171,7 @@ pub fn Round.drill(edit self) -> Cell? {
   }
 
   :marking(some(mark)) = @stage else return none
-  @enter(:drilling(mark, 0))
+  self = @at_start_of(:drilling(mark, 0))
   mark
 }
 
@@ -184,13 +184,13 @@ fn Round.move_on(edit self) {
     :marking(_) | :finished(_) => return
   }
 
-  @enter(next)
+  self = @at_start_of(next)
 }
 
-fn Round.enter(edit self, stage: Stage) {
+fn Round.at_start_of(self, stage: Stage) -> Round {
   require if stage is :falling(level) | :looking(level) | :drilling(_, level) {
     0 <= level < @depth
   }
 
-  self = Round { ..self, stage, elapsed: 0 }
+  Round { ..self, stage, elapsed: 0 }
 }

@@ -21,7 +21,13 @@ pub view Chase(level: Int, is_lit: Bool) {
   </div>
   <div class="controls">
     // The button isn't disabled in the dark, since it would lose the focus.
-    <button id={main_button} class="primary" autofocus aria-disabled={not is_lit} on.click={game.hurry()}>
+    <button
+      id={main_button}
+      class="primary"
+      autofocus
+      aria-disabled={not is_lit}
+      on.click={game.hurry()}
+    >
       if level + 1 < @depth {
         <Icon name={icons.arrow_down}/>
         "Next floor"
