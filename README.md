@@ -126,6 +126,8 @@ Where the ticket was silent:
 - Other tabs show a result as soon as it's saved, as their notes do, even while the drill goes down.
 - "Start another expedition" keeps the glance of the last one. If another tab already has one under
   way, it leads to the first screen.
+- The first screen's main button and its focus follow other tabs too, so that Enter doesn't forfeit
+  a town that one of them has just begun.
 - The first screen links to the last summary until the next expedition starts. While one is under
   way it leaves out the three steps, to make room. A link's first screen has no expedition on it.
 - A town that was only given up, alone or in an earlier expedition, isn't in the notes, and may by
@@ -172,9 +174,15 @@ These cover calls that return, and don't rule out a panic. No proof covers what'
   any two floors leave a wrong cell that's open on both. The top floor alone says where she starts.
   She keeps to open space, moves a cell at a time, and lands under her last hole. Her landing place
   does carry over from the floors above, so that her runs show no bias is only tested.
-- **A round takes its stages in order,** never goes back to a floor or skips one, and keeps its
-  depth and pace. A glance starts with all of its time, and ends when that's up or you move on. The
-  mark can't change once the drill has started. Measuring the time is only tested.
+- **A round takes its stages in order,** never skips a floor, only goes back if you start over, and
+  keeps its depth and pace. A glance starts with all of its time, and ends when that's up or you
+  move on. The mark can't change once the drill has started. Measuring the time is only tested.
+- **Starting over goes back to the dark before floor 1, with no mark,** from any stage before the
+  drill, and does nothing after that. The move saves nothing, so it can't change your choices. That
+  the plans and landmarks are the same (rule 11), and where the button is offered, are only tested.
+- **A dig after starting over is never noted (rule 12), and never scores.** A round counts as
+  started over from the first press to its end, and not otherwise. That the verdict says so, and
+  that your next visit is noted, are only tested.
 - **A second dig in a town doesn't change the journal,** and a first one is added to its end. The
   page only notes a dig as a drill starts, and only erases the notes after a yes. Nothing else
   writes to the browser's storage, but for the three choices and an expedition's moves. That the dig
@@ -212,8 +220,9 @@ model of a page.
 - Rule 5. A fingerprint for each depth pins the landmarks, rooms and streets of all 49,995 towns.
   Page tests open a few old links, and check that the browser builds the same towns.
 - Rule 6. A test measures the board at each stage in 74 windows, the smallest being 320 by 450 and
-  568 by 280, and another does so for an expedition's chase and verdict. A third presses each button
-  after a single town, and looks for anything on top of the next plan.
+  568 by 280, and others do so for an expedition's chase and verdict, and for a verdict after
+  starting over. Another presses each button after a single town, and looks for anything on top of
+  the next plan.
 - All that's drawn and said. The page tests play by reading the plans out of the SVG, and check the
   stack, the false patches, the cutaway, the drill's log and the notes against them, mostly in towns
   of three floors and of seven. The hint is read for every pile of sheets in a town of each depth.
@@ -227,7 +236,7 @@ model of a page.
 - That streets join all of a floor's rooms, in a sample of towns, and that the hen finds a way down
   in every town.
 - That the link is shown to copy by hand if the clipboard refuses. The refusal is a fake one.
-- Saved choices, storage that's full, the keyboard, and two tabs at once.
+- Saved choices, storage that's full, the keyboard, the focus, and two tabs at once.
 
 Nobody has listened to the sounds or tried a screen reader. A test only checks that the browser
 accepts the sounds of a round.
