@@ -160,53 +160,53 @@ more to show.
 
 ## What's proved
 
-These cover calls that return, and don't rule out a panic. No proof covers what's drawn.
+The proofs are about the game's rules and moves. **The page around them is only tested:** that each
+button makes the right move in the right town, that the move is saved and read back, and all that's
+drawn or said. The few proofs below about what "the page" does rest on Stet's experimental model of
+a page. No proof rules out a panic or a hang.
 
 - **Every town keeps rules 1 and 2,** and has no landmark in open space. These are checked each time
   a town is made, and it's proved that nothing that breaks them gets past that check. That the
   builder always finds a town that passes is tested, for all 49,995 of them.
 - **A shaft wins exactly when it's open on every floor,** and no landmark stands on a winning cell.
   The floors that are listed as rock are just those that are solid there, in order. One floor is
-  singled out exactly when it alone was solid, and "a false patch" is only said of a real one. Such
-  a miss counts as close exactly when the other floors join it to the true patch and it touches that
-  patch (rule 8). That each verdict gets the right words is only tested.
+  singled out exactly when it alone was solid. That miss is called a false patch if it was in one,
+  and otherwise it's close exactly when it touches the true patch (rule 8).
 - **The hen's run on a floor depends only on that floor, the one below and where she landed,** and
-  any two floors leave a wrong cell that's open on both. The top floor alone says where she starts.
-  She keeps to open space, moves a cell at a time, and lands under her last hole. Her landing place
-  does carry over from the floors above, so that her runs show no bias is only tested.
+  any two floors leave a wrong cell open on both. The top floor alone says where she starts. She
+  keeps to open space, moves a cell at a time, and lands under her last hole. Where she lands does
+  depend on the floors above, so that she doesn't give the patch away (rule 4) is only tested.
 - **A round takes its stages in order,** never skips a floor, only goes back if you start over, and
-  keeps its depth and pace. A glance starts with all of its time, and ends when that's up or you
+  keeps its depth and glance. A plan starts with all of its time, and goes when that's up or you
   move on. The mark can't change once the drill has started. Measuring the time is only tested.
 - **Starting over goes back to the dark before floor 1, with no mark,** from any stage before the
-  drill, and does nothing after that. The move saves nothing, so it can't change your choices. That
-  the plans and landmarks are the same (rule 11), and where the button is offered, are only tested.
-- **A dig after starting over is never noted (rule 12), and never scores.** A round counts as
-  started over from the first press to its end, and not otherwise. That the verdict says so, and
-  that your next visit is noted, are only tested.
-- **A second dig in a town doesn't change the journal,** and a first one is added to its end. The
-  page only notes a dig as a drill starts, and only erases the notes after a yes. Nothing else
-  writes to the browser's storage, but for the three choices and an expedition's moves. That the dig
-  has the right town and floors, and is saved beside the earlier ones, is only tested.
+  drill, and does nothing after that. It saves nothing, so it can't change your choices. That the
+  plans and landmarks are the same (rule 11), and where the button is offered, are only tested.
+- **The page never notes or scores a round that's flagged as started over (rule 12).** Only starting
+  over sets that flag, and no move clears it. That the button leaves you in the flagged round, and
+  not in a fresh one, is only tested.
+- **A second dig in a town doesn't change the notes,** and a first one is added to their end. The
+  page only notes a dig as a drill starts, and only erases the notes after a yes. The game saves
+  nothing else but your three choices and an expedition's moves. That each dig that should be noted
+  is, with the right floors, is only tested.
 - **An expedition's points and floors follow the table,** from 3 floors and for at most eight towns,
   and its score is the sum of its points. That a verdict is counted as the right row is only tested.
 - **An expedition never has a town twice,** and only deals one from the notes if no other of that
-  depth is left. That the page deals from your own notes is only tested.
+  depth is left.
 - **A town scores at most once, and not after it's been forfeited or abandoned,** in whatever order
-  tabs move. No move changes an earlier result or the glance, and continuing forfeits a town that's
-  begun. The page only scores a town as a drill starts, and only abandons after a yes. That it shows
-  each town once, and only lets the tab that began a town drill it, is only tested.
-- **No move lowers a best.** One only changes as an expedition at its glance finishes with a higher
-  total, and exactly then is that a new best. That the summary says so is only tested.
-- **The notes' figures are the journal's true counts,** by part, by floor and of clear digs, and a
-  percentage is within half a point. Early, middle and late are as described above.
+  tabs move, as long as the browser keeps each move. No move changes an earlier result or the
+  glance, and continuing forfeits a town that's begun. The page only scores a town as a drill
+  starts, and only abandons after a yes. That you get just one look (rule 9), whether by a link, a
+  reload or another tab, is only tested.
+- **No move lowers a best.** It only changes when an expedition at its glance finishes with a higher
+  total, and just those expeditions count as a new best.
+- **The notes' figures are true counts of the noted digs,** by part, by floor and of clear digs, and
+  a percentage is within half a point. Early, middle and late are as described above.
 - **A weakest part is named exactly when the rule above says so,** which keeps rule 7. Its bar is
   never shorter than another's, and no part is named if each dig slipped on every floor or on none.
-- **A link's number, depth and pace read back as they were written.** Joining them into a link, and
+- **A link's town, floors and glance read back as they were written.** Joining them into a link, and
   taking that apart, are only tested.
-- **A link only counts as copied if the browser said so.** What the page says then is only tested.
-
-The proofs about when the page notes, erases, scores, abandons or copies rest on Stet's experimental
-model of a page.
+- **The page only counts a link as copied if the browser said so.**
 
 ## What's only tested
 
