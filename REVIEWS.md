@@ -1,5 +1,63 @@
 # Reviews
 
+## 2027-01-09, at 6790884
+
+**One bug was found.** This review looked where the one below didn't, on the built site in Chromium.
+Phones, zoom and display settings were emulated.
+
+- Windows smaller than the tests', 300% and 400% zoom, large fonts, turning a phone in the chase,
+  forced colors and reduced motion.
+- All 45,000 towns that can be dealt, against a separate model. Each keeps rules 1 and 2, and no two
+  are alike. The last plan's largest, smallest, most central or outermost room does about as well
+  as chance.
+- A clipboard that really refuses, a site on plain HTTP, a script that loads late, and Back in the
+  chase after "Field notes".
+- A round by keyboard alone, what a screen reader is given in the chase, and when the sounds start.
+  With the processor slowed ten times, each 3 s glance was within 0.1 s.
+- A question left open while another tab plays on, and 1,320 random moves in three tabs. The page
+  raised no error, no result changed, and no best fell.
+
+### The bug
+
+**In a narrow window that's wider than it's tall, the plan shrinks to a speck or isn't drawn.** A
+phone in split screen has such a window, and so does a laptop at 400% zoom.
+
+- **Input:** open `?town=4540&floors=3&pace=trot` in a window of 360 by 320, press "Follow the hen",
+  and wait for floor 1.
+- **The right answer:** a plan that she can read and mark. Rule 6 says "A plan is seen whole", and
+  names no smallest window. There's room, since 360 by 361 gives a plan 118 pixels wide.
+- **What it did:** the plan is 15 pixels wide, and a square to mark is just over 1 pixel. The glance
+  runs out as usual, with no warning.
+
+| Window | Such as | The plan's width, in CSS pixels |
+|-|-|-|
+| 412 by 360 | half of a large phone | 48, where 412 by 413 gives 164 |
+| 390 by 340 | half of a middling phone | 34 |
+| 360 by 320 | half of a small phone | 15 |
+| 341 by 162 | 1366 by 650 at 400% | none is drawn |
+| 320 by 256 | 1280 by 1024 at 400% | none is drawn |
+
+In the last two there's no board to mark either, and a click on the middle of the link's "Follow the
+hen" does nothing, though Enter works. All five are outside the windows that README.md says are
+tested.
+
+### For the owner to decide
+
+The six in the review below are still open. These were seen too, the likeliest to matter first.
+
+1. **The holes alone are most of the hen's hint (rule 4).** The last plan's room that lies under the
+   most holes holds the answer 45% of the time with three floors, and 40% with four, where chance is
+   25%. Rule 4 allows her runs' 51% because recalling them is remembering the floors, but this takes
+   only two or three squares and the last plan.
+2. **Another page at the same origin can share the saved names.** They're plain `settings`,
+   `journal` and `expeditions`, whatever folder the site is in. With another page's `settings` and
+   `journal` there, one dig and "Go deeper" replaced both without a word. A copy of each was kept.
+3. **A slow second tap can forfeit a town.** At 667 by 320, "Give up" appears where "Start an
+   expedition" was. A second tap after 0.35 s is dropped, but one after 0.6 s forfeits town 1.
+4. **Abandoning while a town is begun leaves nothing focused.** Start an expedition, reload, and
+   abandon it. Enter then does nothing. After abandoning between towns, it follows the hen.
+5. **With forced colors, the notes' three bars vanish.** Their figures stay.
+
 ## 2027-01-09, at ccede29
 
 **No bug was found.** All of this was tried on the built site in Chromium, mostly with its clock
