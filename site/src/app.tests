@@ -1,5 +1,8 @@
 import test_tabs { BoundingBox, BrowserTab, css, wait }
-import ./playing { begun_town, dig, enter_town, mark, open_after, open_game, read_plans, reload }
+import ./playing {
+  begun_town, dig, enter_town, heading, mark, open_after, open_game, press_main_button, read_plans,
+  reload,
+}
 import ./rules/builder { Address }
 import ./rules/expedition { Ending }
 import ./rules/sketch { at }
@@ -53,6 +56,44 @@ fn window_sizes() -> List<(Int, Int)> {
 fn is_in_window(box: BoundingBox, width: Int, height: Int) -> Bool {
   (box.x >= 0.0 and box.x + box.width <= F64(width))
     and (box.y >= 0.0 and box.y + box.height <= F64(height))
+}
+
+const smallest_board = 140.0
+
+// Follows a link in a window of this size, and wins. It calls `look` at each plan, on the surface,
+// in the drill and at the verdict.
+fn win_in_window(width: Int, height: Int, look: fn(BrowserTab)) {
+  tab = open_game("/?town=4540&floors=3&pace=trot")
+  tab.resize(width, height)
+  tab.click("Follow the hen")
+  for _ in 0..3 {
+    wait(1300ms)
+    expect tab.count(css(".plan")) == 1
+    look(tab)
+    press_main_button(tab)
+  }
+
+  look(tab)
+  mark(tab, at("K8"))
+  tab.click("Start the drill")
+  look(tab)
+  wait(5s)
+  expect heading(tab) == "Fresh air!"
+  look(tab)
+}
+
+test "on a phone in split screen, or at 400% zoom, a round has a board that can be read" {
+  set_time_limit(3m)
+  (width, height) = each((412, 360), (360, 320), (360, 361), (320, 321), (320, 256))
+  win_in_window(width, height, tab => {
+    expect board_box(tab).width >= smallest_board
+    expect is_in_window(board_box(tab), width, height)
+    expect is_in_window(tab.bounding_box(css(".controls .primary")), width, height)
+  })
+}
+
+test "in a smaller window the board is still as large, and a round can be won by scrolling" {
+  win_in_window(341, 162, tab => { expect board_box(tab).width >= smallest_board })
 }
 
 // The main button takes the focus, so the page would scroll to it if it were out of sight.
