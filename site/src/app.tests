@@ -1,7 +1,8 @@
+import random
 import test_tabs { BoundingBox, BrowserTab, css, wait }
 import ./playing {
-  begun_town, dig, enter_town, heading, mark, open_after, open_game, press_main_button, read_plans,
-  reload,
+  begun_town, dig, enter_town, find_true_patch, heading, mark, open_after, open_game,
+  press_main_button, read_plans, reload, set_out,
 }
 import ./rules/builder { Address }
 import ./rules/expedition { Ending }
@@ -43,12 +44,20 @@ test "in half of a laptop's screen, no plan is cut off, and the verdict leaves t
   expect tab.is_visible(css(".true-patch")) and board_box(tab) == first
 }
 
-// These run from a small phone to a large screen, and lie on both sides of the styles' limits.
+// These run from the smallest window in which a round has to fit to a large screen. Most lie on
+// both sides of the styles' limits, and the rest are drawn from among the small ones.
 fn window_sizes() -> List<(Int, Int)> {
   var sizes: List<(Int, Int)> = [(568, 280), (667, 331), (844, 340), (1280, 300)]
   for width in [320, 375, 440, 600, 700, 768, 769, 992, 993, 1920] {
     for height in [450, 512, 513, 610, 710, 800, 1000] { sizes.push((width, height)) }
   }
+
+  for width in [320, 400, 560, 561, 1920] {
+    for height in [256, 400, 401] { sizes.push((width, height)) }
+  }
+
+  var rng = random.new(1)
+  for _ in 0..15 { sizes.push((320 + rng.below(320), 256 + rng.below(256))) }
 
   sizes
 }
@@ -97,14 +106,17 @@ test "in a smaller window the board is still as large, and a round can be won by
 }
 
 // The main button takes the focus, so the page would scroll to it if it were out of sight.
+fn board_in_window(tab: BrowserTab, width: Int, height: Int) -> BoundingBox {
+  tab.resize(width, height)
+  (board, button) = (board_box(tab), tab.bounding_box(css(".controls .primary")))
+  expect is_in_window(board, width, height) and board.width > 0.3 * F64(min(width, height))
+  expect board.width >= smallest_board
+  expect is_in_window(button, width, height) and not button.overlaps(board)
+  board
+}
+
 fn board_in_each_window(tab: BrowserTab) -> List<BoundingBox> {
-  window_sizes().map(((width, height)) => {
-    tab.resize(width, height)
-    (board, button) = (board_box(tab), tab.bounding_box(css(".controls .primary")))
-    expect is_in_window(board, width, height) and board.width > 0.3 * F64(min(width, height))
-    expect is_in_window(button, width, height)
-    board
-  })
+  window_sizes().map(((width, height)) => board_in_window(tab, width, height))
 }
 
 test "in a window of any shape, the board and the main button are in sight at each stage" {
@@ -163,6 +175,79 @@ test "in a window of any shape, an expedition's score and points leave the board
   _ = read_plans(tab)
   dig(tab, town.false_patches[6][0][0])
   expect tab.is_visible("0 points") and board_in_each_window(tab) == boards
+}
+
+test "in a window of any shape, a verdict's warnings are in sight with the board and the button" {
+  set_time_limit(5m)
+  tab = set_out()
+  answer = find_true_patch(tab)
+  other = open_game()
+  if each(true, false) {
+    other.click("Continue the expedition")
+  } else {
+    other.click("Abandon the expedition")
+    other.click("Abandon")
+  }
+
+  other.close()
+  dig(tab, answer)
+  for (width, height) in window_sizes() {
+    board = board_in_window(tab, width, height)
+    (warnings, story) = (tab.bounding_boxes(css(".caution")), tab.bounding_box(css(".story")))
+    expect warnings.size == 2
+    for warning in warnings {
+      expect is_in_window(warning, width, height) and not warning.overlaps(board)
+
+      // Words that don't fit are cut off at the foot of the story.
+      expect not warning.overlaps(story)
+        or warning.y + warning.height < story.y + story.height + 1.0
+    }
+  }
+}
+
+test "making room in the smallest windows costs the others none of their board" {
+  tab = enter_town(Address { number: 4821, depth: 3 })
+  for (width, height, least) in [
+    (568, 280, 153.0), (667, 331, 223.0), (1280, 300, 231.0), (600, 450, 175.0), (320, 450, 220.0),
+    (440, 512, 282.0), (390, 664, 351.0),
+  ] {
+    expect board_in_window(tab, width, height).width >= least
+  }
+}
+
+// A hover fails if the button can't be scrolled to, or if something else is on top of it.
+fn expect_usable(tab: BrowserTab) {
+  for (width, height) in [
+    (341, 162), (200, 150), (160, 600), (319, 255), (1280, 120), (1280, 209),
+  ] {
+    tab.resize(width, height)
+    if tab.count(css(".scene > .board, .surface")) > 0 {
+      expect board_box(tab).width >= smallest_board
+    }
+
+    for label in tab.texts(css("button:not([aria-label])")) { tab.hover(label) }
+    for label in tab.texts(css("button[aria-label]")) { tab.hover("{label} floors") }
+  }
+
+  tab.resize(341, 162)
+}
+
+test "in windows too small for a round to fit, the board keeps its size and no button is lost" {
+  set_time_limit(5m)
+  tab = open_after(List.filled(6, Ending.forfeited))
+  expect_usable(tab)
+  tab.click("Continue the expedition")
+  expect_usable(tab)
+  answer = find_true_patch(tab)
+  expect_usable(tab)
+  dig(tab, answer)
+  expect_usable(tab)
+  press_main_button(tab)
+  wait(1300ms)
+  tab.click("Give up")
+  expect_usable(tab)
+  tab.click("See the summary")
+  expect_usable(tab)
 }
 
 test "in a window of any shape, the town and the score fit in the header" {
