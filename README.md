@@ -41,7 +41,9 @@ hold. So only single towns have it. An expedition could have it at the price of 
    cells she crossed on the most floors holds the answer 51% of the time, where chance is 25%.
    Recalling where she ran on every floor is remembering the floors, so that much is fair.
 5. A link leads to the same town tomorrow.
-6. A plan is seen whole. It fits the window, and no message lies over it.
+6. A plan is seen whole, and no message lies over it. In any window from 320 by 256 up, the board is
+   at least 140 pixels wide, and in sight with the main button from the first plan to the verdict.
+   In a smaller one it's still that large and every button works, but the page may scroll.
 7. The notes never name a part whose slips are within twice the square root of its fair share.
 8. "So close" is only said of a square that touches the true patch, at a side or a corner.
 9. An expedition's town scores only on your one look at it, and at most once. Nothing on the page
@@ -66,6 +68,8 @@ Where the brief was silent:
   noted. Your first dig in a town counts, even if you gave up and had a second look before it.
 - If the browser won't save, the game goes on, and the page says so between rounds.
 - The clock stops while the tab is hidden.
+- In the smallest windows a round has no cutaway, and its words and main button are beside the
+  board. In a small or upright window, a verdict's warnings take the place of its sentence.
 - It's a game for the eye, and needn't be playable by ear. A screen reader is given each plan's
   rooms, but not its landmarks or streets, nor where the true patch was.
 - A town is built from its number and depth, so a change to the builder could move old links. The
@@ -219,10 +223,10 @@ a page. No proof rules out a panic or a hang.
   the cutaway, where she also waits.
 - Rule 5. A fingerprint for each depth pins the landmarks, rooms and streets of all 49,995 towns.
   Page tests open a few old links, and check that the browser builds the same towns.
-- Rule 6. A test measures the board at each stage in 74 windows, the smallest being 320 by 450 and
-  568 by 280, and others do so for an expedition's chase and verdict, and for a verdict after
-  starting over. Another presses each button after a single town, and looks for anything on top of
-  the next plan.
+- Rule 6. A test measures the board at each stage in 104 windows, the smallest being 320 by 256, and
+  others do so for an expedition's chase and verdict, and for a verdict with warnings or after
+  starting over. Another reaches for the buttons in six windows that are smaller still. Another
+  presses each button after a single town, and looks for anything on top of the next plan.
 - All that's drawn and said. The page tests play by reading the plans out of the SVG, and check the
   stack, the false patches, the cutaway, the drill's log and the notes against them, mostly in towns
   of three floors and of seven. The hint is read for every pile of sheets in a town of each depth.

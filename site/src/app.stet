@@ -72,7 +72,7 @@ view Page() {
       <sound.Switch/>
     </header>
     <Hatching/>
-    <main>
+    <main class.round={game.stage is not none}>
       if game.summarized is some(finished) {
         <Summary finished={finished}/>
       } else if game.stage is none and game.outing is some(outing) {

@@ -250,6 +250,16 @@ test "in windows too small for a round to fit, the board keeps its size and no b
   expect_usable(tab)
 }
 
+test "in the smallest windows, the way on from a forfeit is in sight" {
+  tab = set_out()
+  wait(1300ms)
+  tab.click("Give up")
+  for (width, height) in [(320, 256), (412, 360), (560, 256), (568, 280)] {
+    tab.resize(width, height)
+    expect is_in_window(tab.bounding_box("Next town: 3 floors"), width, height)
+  }
+}
+
 test "in a window of any shape, the town and the score fit in the header" {
   set_time_limit(5m)
   tab = open_after(List.filled(7, Ending.clear))

@@ -29,6 +29,12 @@ main:has(.progress) .steps { display: none }
 .total b { color: var(--lamplight); font: 700 3.2rem/1 var(--font-heading) }
 .total .award { font-size: 1.05rem }
 
+/* Where a verdict has no room for both, its warnings take the place of its sentence. */
+@media (orientation: portrait) and (max-width: 62rem), (max-width: 35rem), (max-height: 22rem) {
+  .story:has(.caution) > p:not(.caution) { display: none }
+  .story .caution { padding: 0; background: none; font-size: inherit }
+}
+
 /* In a narrow header, the town and the score take the title's place. */
 @media (max-width: 62rem), (max-height: 32rem) {
   header:has(.standing) h1 { position: absolute; clip-path: inset(50%) }

@@ -7,7 +7,7 @@ import ../rules/grid { Cell }
 import ../rules/shaft
 import ../rules/town { Depth }
 import ../words
-import ./outing { Award, Onward, TakeBreak }
+import ./outing { Award, Onward, OnwardWarning, TakeBreak }
 import ./saving { SaveWarning }
 import ./sharing { ShareButton }
 
@@ -18,7 +18,15 @@ pub view Drilling(mark: Cell) {
       if game.has_started_over {
         <p class="unnoted">"You started over, so this dig isn't in your notes."</p>
       }
-      if game.outing is some(outing) { <Award outing={outing}/> }
+      if game.outing is some(outing) {
+        <Award outing={outing}/>
+        if outing.ended is none {
+          <p class="caution" role="alert">
+            "This dig didn't score, since the town was forfeited or abandoned in another tab."
+          </p>
+        }
+        <OnwardWarning/>
+      }
     } else {
       <h2>"Drilling at {mark.name()}…"</h2>
       <p>
@@ -28,12 +36,7 @@ pub view Drilling(mark: Cell) {
   </div>
   <div class="controls">
     if game.is_finished {
-      if game.outing is some(outing) {
-        if outing.ended is none {
-          <p class="caution" role="alert">
-            "This dig didn't score, since the town was forfeited or abandoned in another tab."
-          </p>
-        }
+      if game.outing is not none {
         <Onward/>
       } else {
         <NextTown is_clear={shaft.outcome(game.town, mark) == :clear}/>

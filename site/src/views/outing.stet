@@ -38,6 +38,7 @@ pub view Forfeited(outing: Outing) {
   </div>
   <Shafts shown={game.standing else outing.latest()}/>
   <div class="controls">
+    <OnwardWarning/>
     <Onward/>
     <SaveWarning/>
     <TakeBreak/>
@@ -59,13 +60,21 @@ pub view ForfeitWarning(now: Expedition) {
   }
 }
 
+// This goes with `Onward`. A verdict has it among its words, so that it can't push the button away
+// from the board.
+pub view OnwardWarning() {
+  if game.standing is some(now) {
+    <ForfeitWarning now={now}/>
+  } else {
+    <p class="caution">"This expedition has ended in another tab."</p>
+  }
+}
+
 // The main button between towns. It follows what other tabs do, so it always says where it leads.
 pub view Onward() {
   if game.standing is some(now) {
-    <ForfeitWarning now={now}/>
     <button class="primary" autofocus on.click={game.go_on(now)}>{onward_label(now)}</button>
   } else {
-    <p class="caution">"This expedition has ended in another tab."</p>
     <button class="primary" autofocus on.click={game.leave()}>"Back to the first screen"</button>
   }
 }
