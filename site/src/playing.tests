@@ -14,11 +14,26 @@ pub fn open_game(address: Str = "/") -> BrowserTab {
   tab
 }
 
+pub fn link_to(address: Address) -> Text {
+  "/?town={address.number}&floors={address.depth}&pace=trot"
+}
+
 // Follows a link to this town, and starts down it.
 pub fn enter_town(address: Address) -> BrowserTab {
-  tab = open_game("/?town={address.number}&floors={address.depth}&pace=trot")
+  tab = open_game(link_to(address))
   tab.click("Follow the hen")
   tab
+}
+
+// A visit puts the frame rate back.
+pub fn visit(tab: BrowserTab, link: Str) {
+  tab.visit(link)
+  tab.set_frame_rate(10)
+}
+
+pub fn follow_link(tab: BrowserTab, link: Str) {
+  visit(tab, link)
+  tab.click("Follow the hen")
 }
 
 pub fn attribute(tab: BrowserTab, selector: Str, name: Str) -> Text {
@@ -126,16 +141,21 @@ pub fn begun_town(tab: BrowserTab) -> Address {
   ledger.latest?.begun else panic("no town is begun")
 }
 
-// Presses a button while the notes hold every other town of this depth, so that this one is dealt.
-pub fn press_for_town(tab: BrowserTab, button: Str, wanted: Address) {
-  notes = tab.stored(:local, "journal")
+// Saves notes that hold every town of one depth that can be dealt, but for these.
+pub fn note_all_but(tab: BrowserTab, left: [Address]) {
   digs = List.filled_by(9000, i => Dig {
-    address: Address { number: 1000 + i, depth: wanted.depth },
+    address: Address { number: 1000 + i, depth: left[0].depth },
     slipped_levels: [],
   })
 
-  others = Journal { digs: digs.filter(dug => dug.address != wanted) }
+  others = Journal { digs: digs.filter(dug => not left.has(dug.address)) }
   tab.store(:local, "journal", json.encode(others))
+}
+
+// Presses a button while the notes hold every other town of this depth, so that this one is dealt.
+pub fn press_for_town(tab: BrowserTab, button: Str, wanted: Address) {
+  notes = tab.stored(:local, "journal")
+  note_all_but(tab, [wanted])
   tab.click(button)
   tab.store(:local, "journal", notes)
 }

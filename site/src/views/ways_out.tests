@@ -1,8 +1,8 @@
 import test_tabs { BrowserTab, css, wait }
 import ../playing {
-  attribute, begun_town, cell_under, clear_town, dig, enter_town, filled_cells, heading, mark,
-  noted_digs, open_game, open_only_on, press_for_town, press_main_button, read_plans, set_out,
-  standing,
+  attribute, begun_town, cell_under, clear_town, dig, enter_town, filled_cells, follow_link,
+  heading, mark, noted_digs, open_game, open_only_on, press_for_town, press_main_button, read_plans,
+  set_out, standing,
 }
 import ../rules/builder { Address }
 import ../rules/grid { Cell }
@@ -13,12 +13,6 @@ with test_tabs
 
 const unnoted = "You started over, so this dig isn't in your notes."
 const small_town = Address { number: 4540, depth: 3 }
-
-fn follow_link(tab: BrowserTab, link: Str) {
-  tab.visit(link)
-  tab.set_frame_rate(10)
-  tab.click("Follow the hen")
-}
 
 fn revisit(tab: BrowserTab) { follow_link(tab, "/?town=4540&floors=3&pace=trot") }
 
