@@ -14,9 +14,6 @@ import ./settings
 // After a stall, or in a tab that was hidden, no more than this many milliseconds count as passed.
 const longest_frame = 250
 
-// The first screen shows this town with its shaft already dug.
-const example = Address { number: 706, depth: 3 }
-
 // This tab's one look at a town of an expedition. It's never saved, so no other tab and no reload
 // can take it up.
 pub data Outing {
@@ -43,7 +40,7 @@ var lifted = Set<Int>()
 
 var is_motion_reduced = Window.matches_media("(prefers-reduced-motion: reduce)")
 
-pub live address = @visited else example
+pub live address = @visited else builder.example
 pub live town = builder.build(@address)
 pub live stage: Stage? = @round?.stage
 pub live pace: Pace? = @round?.pace

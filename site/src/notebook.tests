@@ -1,4 +1,5 @@
 // A town whose answer she has seen doesn't count again.
+import random
 import test_tabs { BrowserTab, css }
 import ./playing {
   begun_town, clear_town, dig, enter_town, follow_link, heading, link_to, note_all_but, noted_digs,
@@ -77,4 +78,51 @@ test "a town that she started over and gave up still counts, but the example nev
 
   visit(tab, "/?town=706&floors=4&pace=trot")
   expect not tab.has_text(css(".invited"), "notes")
+}
+
+// One of a player's tabs, and the town that she's marking in it.
+data Seat { tab: BrowserTab, marking: Address? = none, has_started_over: Bool = false }
+
+test "in two tabs that move in any order, only a first try at an unseen answer is noted" {
+  set_time_limit(2m)
+  example = Address { number: 706, depth: 3 }
+  towns = [small_town, Address { number: 706, depth: 4 }, example]
+  var rng = random.new(each(0..4)), seats = [Seat { tab: open_game() }, Seat { tab: open_game() }]
+  var drilled = Set<Address>(), noted = List<Address>()
+  for _ in 0..60 {
+    edit seat = seats[rng.below(2)]
+    match (seat.marking, rng.below(6)) {
+      (none, 0) if not noted.is_empty() => {
+        erase_notes(seat.tab)
+        drilled = Set<Address>()
+        noted = []
+      }
+      (none, _) => {
+        town = towns[rng.below(3)]
+        visit(seat.tab, link_to(town))
+        expect seat.tab.has_text(css(".invited"), "won't go in your notes")
+          == (drilled.has(town) or town == example)
+        seat.tab.click("Follow the hen")
+        _ = read_plans(seat.tab)
+        seat = Seat { tab: seat.tab, marking: town }
+      }
+      (some(_), 0) => {
+        if rng.below(2) == 0 { seat.tab.click("Give up") } else { reload(seat.tab) }
+        seat.marking = none
+      }
+      (some(_), 1 | 2) => {
+        seat.tab.click("Start over")
+        _ = read_plans(seat.tab)
+        seat.has_started_over = true
+      }
+      (some(town), _) => {
+        dig(seat.tab, builder.build(town).true_patch[0])
+        if not (drilled.has(town) or town == example or seat.has_started_over) { noted.push(town) }
+        drilled.add(town)
+        seat.marking = none
+      }
+    }
+
+    expect noted_digs(seat.tab).map(dug => dug.address) == noted
+  }
 }

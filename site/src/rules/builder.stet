@@ -24,6 +24,9 @@ pub type DealtNumber = Int where first_dealt <= it <= last_number
 pub data Address { number: TownNumber, depth: Depth }
 pub Address is Json
 
+// The first screen shows this town with its shaft already dug.
+pub const example = Address { number: 706, depth: 3 }
+
 const fewest_rooms = 4
 const longest_wall = 4
 const largest_room = 12
