@@ -50,7 +50,8 @@ hold. So only single towns have it. An expedition could have it at the price of 
    wins you a second look or takes back a result.
 10. An expedition's score is always the sum of its towns' points, and a best never falls.
 11. Starting over gives the very same plans and landmarks, and never changes your saved choices.
-12. A dig after starting over never changes the notes.
+12. A dig after starting over never changes what the notes show.
+13. Until the notes are erased, a second dig in a town is never noted.
 
 Where the brief was silent:
 
@@ -66,6 +67,8 @@ Where the brief was silent:
   a drill is still a tracing.
 - A dig is noted when the drill starts. A town that you give up, start over or dig again isn't
   noted. Your first dig in a town counts, even if you gave up and had a second look before it.
+- The first screen shows the answer to town 706 with 3 floors, so a dig there is never noted. Its
+  link says so, in place of whether you've dug there. One that's in old notes stays in them.
 - If the browser won't save, the game goes on, and the page says so between rounds.
 - The clock stops while the tab is hidden.
 - In the smallest windows a round has no cutaway, and its words and main button are beside the
@@ -82,16 +85,18 @@ ask first, and you can press it as often as you like until the drill starts.
 
 - It takes you to the dark second before floor 1 of the same town, at the same glance, and every
   floor has its full time again. Your mark is gone, and the main button has the focus.
-- A dig after any press of it isn't noted, and its verdict says so. That holds for this visit only:
-  your next town, or a later visit to this one, is noted as usual.
+- A dig after any press of it isn't noted, and its verdict says so. Your next town is noted as usual,
+  and so is a later visit to this one if you left without drilling.
+- Once you've drilled it, the town counts as dug, in every tab and after a reload. No later dig
+  there is noted, its link says that you've dug there, and it isn't dealt while another of its depth
+  is left. Erasing the notes forgets it.
 
 Where the ticket was silent:
 
 - To keep rule 9, it isn't offered in an expedition's town, nor in a single town while another tab's
   expedition happens to have begun that very town.
 - Where it's offered, the chase says that only starting over shows a plan again.
-- A town that you started over and dug isn't in the notes, so it may by chance be dealt again, alone
-  or in an expedition. The verdict's main button passes over it, as it does a noted one.
+- Notes that show no digs have no button to erase them, even if such a town counts as dug.
 
 ### Expeditions
 
@@ -104,7 +109,7 @@ each result sets the points and the next town's floors, which stay within 3 to 7
 | "So close" | 5 per floor | the same |
 | Any other miss, or a forfeit | 0 | one floor fewer |
 
-- It never deals a town twice, nor one that's in your notes while another of that depth is left.
+- It never deals a town twice, nor one that you've dug while another of that depth is left.
   Its digs are noted like any others, and its forfeits aren't.
 - A result is saved as the drill starts, and shown when it stops.
 - "Give up" forfeits the town. So does continuing while a town is begun but undrilled, after a
@@ -189,14 +194,15 @@ a page. No proof rules out a panic or a hang.
 - **The page never notes or scores a round that's flagged as started over (rule 12).** Only starting
   over sets that flag, and no move clears it. That the button leaves you in the flagged round, and
   not in a fresh one, is only tested.
-- **A second dig in a town doesn't change the notes,** and a first one is added to their end. The
-  page only notes a dig as a drill starts, and only erases the notes after a yes. The game saves
-  nothing else but your three choices and an expedition's moves. That each dig that should be noted
-  is, with the right floors, is only tested.
+- **A second dig in a town isn't noted, even if the first came after starting over (rule 13).** Nor
+  is one in the example. Any other first dig is added to the notes' end, and no dig makes them
+  forget a town. The page only records a dig as a drill starts, and only erases the notes after a
+  yes. The game saves nothing else but your three choices and an expedition's moves. That the page
+  records every drill, with the right town and floors, is only tested.
 - **An expedition's points and floors follow the table,** from 3 floors and for at most eight towns,
   and its score is the sum of its points. That a verdict is counted as the right row is only tested.
-- **An expedition never has a town twice,** and only deals one from the notes if no other of that
-  depth is left.
+- **An expedition never has a town twice,** and only deals one that counts as dug if no other of
+  that depth is left.
 - **A town scores at most once, and not after it's been forfeited or abandoned,** in whatever order
   tabs move, as long as the browser keeps each move. No move changes an earlier result or the
   glance, and continuing forfeits a town that's begun. The page only scores a town as a drill
@@ -233,6 +239,8 @@ a page. No proof rules out a panic or a hang.
 - Expeditions on the page: whole games, reloads in the chase, the marking and the drill, two tabs, a
   browser that won't save, that no result shows early, and that single towns leave them alone. Three
   tabs' random moves are compared with a plain model, and the summary is measured in five windows.
+- Rule 13 on the page. Two tabs' random links, fresh starts, drills, reloads and erasures are
+  compared with a plain model.
 - The false patches of any pile of sheets. These and the verdicts are compared with a plain model,
   in a sample of towns.
 - How often a player with no weak part is told of one. A test counts every way that her ten digs can

@@ -28,18 +28,18 @@ with Copier = BrowserCopier {}
 
 // The notes are only erased once the player agrees, and a dig is only noted as its drill starts.
 claim before notebook.erase() { dialog.confirm returned true }
-claim before notebook.record(_) { Round.drill returned some(_) }
+claim before notebook.record(_, _) { Round.drill returned some(_) }
 
 // Likewise an expedition is only abandoned once she agrees, and only scored as a drill starts.
 claim before expeditions.abandon(_) { dialog.confirm returned true }
 claim before expeditions.record(_, _) { Round.drill returned some(_) }
 
-// A dig after starting over is neither noted nor scored.
+// A dig after starting over isn't scored, and the journal is told not to note it.
 spec fn is_first_time_down() -> Bool {
   any Round.drill(drilled) returned some(_) { not drilled.has_started_over }
 }
 
-claim before notebook.record(_) { is_first_time_down() }
+claim before notebook.record(_, has_started_over) { has_started_over or is_first_time_down() }
 claim before expeditions.record(_, _) { is_first_time_down() }
 
 // Nothing else writes to the browser's storage, so there's no way around those.

@@ -146,7 +146,7 @@ pub fn start_new(depth: Depth) {
   drawn = Address { number: draw_number(), depth }
   settings.set_depth(depth)
 
-  // The town that she's leaving isn't in the notes if she started it over.
+  // The town that she's leaving isn't in the notes if she has just erased them.
   taken = [expeditions.begun_town, @visited].filter_map(known => known)
   start(notebook.journal.next_undug(drawn, besides: taken) else drawn, @pace else settings.pace)
 }
@@ -200,10 +200,12 @@ pub fn drill() {
   if @stage is some(:marking(some(cell))) and @town.landmark_at(cell) is not none { return }
   edit current = @round else return
   drilled = current.drill() else return
-  if current.has_started_over { return }
+  is_retry = current.has_started_over
 
   // The dig is written down at once, so that a reload can't take back a bad one.
-  notebook.record(Dig { address: @address, slipped_levels: rock_levels(@town, drilled) })
+  dig = Dig { address: @address, slipped_levels: rock_levels(@town, drilled) }
+  notebook.record(dig, has_started_over: is_retry)
+  if is_retry { return }
   dealt = @outing?.dealt else return
   @outing = Outing { dealt, ended: expeditions.record(dealt, ending_of(outcome(@town, drilled))) }
 }

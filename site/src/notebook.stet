@@ -8,6 +8,8 @@ live saved = storage.slot("journal", Journal {}, shows_notice: false)
 pub live journal = @saved.value
 pub live is_unsaved = @saved.has_failed
 
-pub fn record(dig: Dig) { @saved.change(it => it.record(dig)) }
+pub fn record(dig: Dig, has_started_over: Bool) {
+  @saved.change(it => it.record(dig, has_started_over))
+}
 
 pub fn erase() { @saved.set(Journal {}) }

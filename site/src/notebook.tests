@@ -126,3 +126,14 @@ test "in two tabs that move in any order, only a first try at an unseen answer i
     expect noted_digs(seat.tab).map(dug => dug.address) == noted
   }
 }
+
+test "notes that were saved with nothing but their digs still load, and are kept" {
+  tab = open_game()
+  old_notes = `{"digs":[{"address":{"number":4821,"depth":3},"slipped_levels":[0]}]}`
+  tab.store(:local, "journal", old_notes)
+  follow_link(tab, link_to(small_town))
+  tab.click("Start over")
+  dig_at(tab, "K8")
+  reload(tab)
+  expect tab.texts(css(".part .figure")) == ["1 of 1 slipped", "0 of 1 slipped", "0 of 1 slipped"]
+}

@@ -100,7 +100,7 @@ pub fn Expedition.deal(edit self, drawn: DealtNumber, journal: Journal) {
   require @begun is none and not @is_finished()
   claim self == Expedition { ..old self, begun: @begun } and @begun is not none
 
-  // She only gets a town from her notes if all the others are in them too, or have been dealt.
+  // She only gets a town that she has dug if she has dug all the others too, or been dealt them.
   claim if @begun is some(dealt) and journal.has_dug(dealt) {
     every number in builder.first_dealt..=builder.last_number {
       other = Address { number, depth: dealt.depth }

@@ -7,17 +7,33 @@ import ./town { Depth }
 pub data Dig { address: Address, slipped_levels: List<Int> }
 pub Dig is Json
 
-pub data Journal { digs: List<Dig> = [] }
+pub data Journal {
+  digs: List<Dig> = [],
+  // The towns that she first drilled after starting over. The notes show nothing of them.
+  unnoted: List<Address> = [],
+}
+
 pub Journal is Json
 
-pub fn Journal.has_dug(self, address: Address) -> Bool { @digs.any(dig => dig.address == address) }
+pub fn Journal.has_dug(self, address: Address) -> Bool {
+  @digs.any(dig => dig.address == address) or @unnoted.has(address)
+}
 
-// Only the first dig in a town counts, since she has seen the answer after that.
-pub fn Journal.record(edit self, take dig: Dig) {
-  spec is_known = (old self).has_dug(old dig.address) or old dig.address == builder.example
-  claim @digs == if is_known { old @digs } else { old @digs + [dig] }
+// Only the first dig in a town counts, since she has seen the answer after that. The example's
+// answer is on the first screen, so no dig there does.
+pub fn Journal.record(edit self, take dig: Dig, has_started_over: Bool = false) {
+  spec drilled = old dig.address
+  spec counts = not ((old self).has_dug(drilled) or drilled == builder.example or has_started_over)
+  claim @digs == if counts { old @digs + [dig] } else { old @digs }
 
-  if not @has_dug(dig.address) { @digs.push(dig) }
+  // Noted or not, the town counts as dug from now on, and no other is added or forgotten.
+  claim @has_dug(drilled) or drilled == builder.example
+  claim every other: Address {
+    other == drilled or @has_dug(other) == (old self).has_dug(other)
+  }
+
+  if @has_dug(dig.address) or dig.address == builder.example { return }
+  if has_started_over { @unnoted.push(dig.address) } else { @digs.push(dig) }
 }
 
 spec fn steps_between(from: Int, to: Int) -> Int {

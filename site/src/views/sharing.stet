@@ -6,6 +6,7 @@ import widgets/toasts
 import ../expeditions
 import ../game
 import ../notebook
+import ../rules/builder
 import ../rules/invitation { Invitation }
 
 pub live received =
@@ -16,7 +17,9 @@ pub view Invited(sent: Invitation) {
 
   <p class="invited">
     "You've been sent town {@address.number}, with {@address.depth} floors and a glance of {sent.pace.glance / 1000} seconds."
-    if notebook.journal.has_dug(@address) {
+    if @address == builder.example {
+      " That's the example on this page, so it won't go in your notes."
+    } else if notebook.journal.has_dug(@address) {
       " You've dug there before, so it won't go in your notes."
     }
   </p>

@@ -49,7 +49,7 @@ fn watch(
   sights
 }
 
-test "starting over shows the same plans for their full time, and only that visit isn't noted" {
+test "starting over shows the same plans for their full time, and only that town isn't noted" {
   tab = enter_town(small_town)
   var sights = watch(tab, 2, 3, 6s)
   wait(3s)
@@ -59,7 +59,8 @@ test "starting over shows the same plans for their full time, and only that visi
   wait(200ms)
   dig(tab, at("K8"))
   expect heading(tab) == "Fresh air!" and tab.has_text(css(".story"), unnoted)
-  expect tab.stored_keys(:local) == [] and tab.count(css(".part")) == 0
+  expect tab.stored_keys(:local) == ["journal"] and noted_digs(tab) == []
+  expect tab.count(css(".part")) == 0
 
   tab.click("Go deeper: 4 floors")
   clear_town(tab)
@@ -93,7 +94,7 @@ test "starting over takes her mark away, keeps the link's glance, and leaves her
   expect tab.stored(:local, "settings") == choices
 }
 
-test "she can start over again and again until the drill starts, and a later visit is noted" {
+test "she can start over again and again until the drill starts, and is noted if she gave that up" {
   tab = enter_town(small_town)
   wait(7500ms)
   expect is_dark_before(tab, 2, 3)
