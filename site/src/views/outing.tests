@@ -171,3 +171,35 @@ test "the second half of a double click doesn't forfeit a town, begin one or ski
   tab.double_click("See the summary")
   expect heading(tab) == "The expedition is over"
 }
+
+fn tap(tab: BrowserTab) {
+  tab.pointer_down()
+  tab.pointer_up()
+}
+
+test "a slow second tap, which lands on Give up, doesn't forfeit a town that she hasn't seen" {
+  tab = open_game()
+  tab.resize(667, 320)
+  tab.point_at("Start an expedition", 100.0, 3.0)
+  for town in 1..=2 {
+    tap(tab)
+    wait(600ms)
+    tab.point_at("Give up", 100.0, 10.0)
+    tap(tab)
+    wait(700ms)
+    expect heading(tab) == "Floor 1 of 3" and tab.count(css(".plan")) == 1
+    expect tab.is_focused("Next floor")
+
+    tab.click("Give up")
+    expect heading(tab) == "Town {town} forfeited"
+    wait(1s)
+    tab.hover("Next town: 3 floors")
+  }
+
+  tap(tab)
+  wait(1300ms)
+  tab.click("Next floor")
+  expect heading(tab) == "Floor 2 of 3" and tab.count(css(".plan")) == 0
+  tab.click("Give up")
+  expect heading(tab) == "Town 3 forfeited"
+}
