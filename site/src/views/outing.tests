@@ -203,3 +203,45 @@ test "a slow second tap, which lands on Give up, doesn't forfeit a town that she
   tab.click("Give up")
   expect heading(tab) == "Town 3 forfeited"
 }
+
+// Each way into a town of an expedition, as a tab and the button to press in it.
+fn way_in(nth: Int) -> (BrowserTab, Text) {
+  match nth {
+    0 => (open_game(), "Start an expedition")
+    1 => (open_after(List.filled(7, Ending.clear)), "Continue the expedition")
+    2 => {
+      _ = set_out()
+      (open_game(), "Continue the expedition")
+    }
+    3 => {
+      tab = set_out()
+      clear_town(tab)
+      (tab, "Next town: 4 floors")
+    }
+    else => {
+      tab = open_after(List.filled(8, Ending.clear))
+      tab.click("See your last expedition")
+      (tab, "Start another expedition")
+    }
+  }
+}
+
+test "however she came to a town, no press on any button ends it before she has seen a plan" {
+  set_time_limit(2m)
+  (tab, button) = way_in(each(0..5))
+  tab.click(button)
+  begun = tab.stored(:local, "expeditions")
+  for _ in 0..4 {
+    for label in tab.texts(css("main button")) {
+      expect tab.is_disabled(label)
+      tab.hover(label)
+      tap(tab)
+    }
+
+    expect tab.count(css(".plan")) == 0 and tab.stored(:local, "expeditions") == begun
+    wait(200ms)
+  }
+
+  wait(500ms)
+  expect tab.count(css(".plan")) == 1 and tab.is_enabled("Give up")
+}
