@@ -114,6 +114,7 @@ each result sets the points and the next town's floors, which stay within 3 to 7
 - A result is saved as the drill starts, and shown when it stops.
 - "Give up" forfeits the town. So does continuing while a town is begun but undrilled, after a
   reload or from another tab. The page warns of both, and merely opening it changes nothing.
+- "Give up" is disabled until the town's floor 1 is lit, so a slow second tap can't forfeit it.
 - One expedition is saved at a time, and all your tabs share it. Between towns you can take a break,
   and then continue or abandon it. Abandoning asks first.
 - While it waits between towns, "Continue the expedition" is the first screen's main button, with
@@ -237,8 +238,9 @@ a page. No proof rules out a panic or a hang.
   stack, the false patches, the cutaway, the drill's log and the notes against them, mostly in towns
   of three floors and of seven. The hint is read for every pile of sheets in a town of each depth.
 - Expeditions on the page: whole games, reloads in the chase, the marking and the drill, two tabs, a
-  browser that won't save, that no result shows early, and that single towns leave them alone. Three
-  tabs' random moves are compared with a plain model, and the summary is measured in five windows.
+  browser that won't save, that no result shows early, that no button works before floor 1 is lit,
+  and that single towns leave them alone. Three tabs' random moves are compared with a plain model,
+  and the summary is measured in five windows.
 - Rule 13 on the page. Two tabs' random links, fresh starts, drills, reloads and erasures are
   compared with a plain model.
 - The false patches of any pile of sheets. These and the verdicts are compared with a plain model,

@@ -1,7 +1,7 @@
 import random
 import test_tabs { BoundingBox, BrowserTab, css, wait }
 import ./playing {
-  begun_town, dig, enter_town, find_true_patch, heading, mark, open_after, open_game,
+  begun_town, dig, enter_town, find_true_patch, forfeit_town, heading, mark, open_after, open_game,
   press_main_button, read_plans, reload, set_out,
 }
 import ./rules/builder { Address }
@@ -243,8 +243,7 @@ test "in windows too small for a round to fit, the board keeps its size and no b
   dig(tab, answer)
   expect_usable(tab)
   press_main_button(tab)
-  wait(1300ms)
-  tab.click("Give up")
+  forfeit_town(tab)
   expect_usable(tab)
   tab.click("See the summary")
   expect_usable(tab)
@@ -252,8 +251,7 @@ test "in windows too small for a round to fit, the board keeps its size and no b
 
 test "in the smallest windows, the way on from a forfeit is in sight" {
   tab = set_out()
-  wait(1300ms)
-  tab.click("Give up")
+  forfeit_town(tab)
   for (width, height) in [(320, 256), (412, 360), (560, 256), (568, 280)] {
     tab.resize(width, height)
     expect is_in_window(tab.bounding_box("Next town: 3 floors"), width, height)
@@ -264,7 +262,7 @@ test "in a window of any shape, the town and the score fit in the header" {
   set_time_limit(5m)
   tab = open_after(List.filled(7, Ending.clear))
   tab.click("Continue the expedition")
-  tab.click("Give up")
+  forfeit_town(tab)
   for (width, height) in window_sizes() {
     tab.resize(width, height)
     expect is_in_window(tab.bounding_box(css(".standing")), width, height)
@@ -287,7 +285,7 @@ test "back from a break, the expedition's button is in sight, even in the smalle
   tab = open_after([:clear])
   tab.resize(width, height)
   tab.click("Continue the expedition")
-  tab.click("Give up")
+  forfeit_town(tab)
   tab.click("Take a break")
   expect is_in_window(tab.bounding_box("Continue the expedition"), width, height)
 }

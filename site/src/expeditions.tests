@@ -1,8 +1,8 @@
 // An expedition in several tabs at once, and in a browser that won't save.
 import test_tabs { BrowserTab, css }
 import ./playing {
-  begun_town, press_for_town, bests, clear_town, dig, find_true_patch, heading, noted_digs,
-  open_game, open_only_on, press_main_button, read_plans, reload, set_out, standing,
+  begun_town, bests, clear_town, dig, find_true_patch, forfeit_town, heading, noted_digs, open_game,
+  open_only_on, press_for_town, press_main_button, read_plans, reload, set_out, standing,
 }
 
 with test_tabs
@@ -17,7 +17,7 @@ fn abandon_in(tab: BrowserTab) {
 
 fn give_up(tab: BrowserTab, count: Int) {
   for _ in 0..count {
-    tab.click("Give up")
+    forfeit_town(tab)
     press_main_button(tab)
   }
 }
@@ -61,7 +61,7 @@ test "a dig in an abandoned town is noted, and doesn't score in the next expedit
 test "giving up a town that's already forfeited doesn't forfeit the other tab's" {
   (first, second) = (set_out(), open_game())
   second.click("Continue the expedition")
-  first.click("Give up")
+  forfeit_town(first)
   clear_town(second)
   expect standing(second) == "Town 2 of 8, Score 30"
 }
@@ -156,7 +156,7 @@ test "if the browser won't save, a whole expedition goes on in its tab, with a w
   expect tab.is_visible(unsaved)
 
   tab.click("Continue the expedition")
-  tab.click("Give up")
+  forfeit_town(tab)
   expect tab.is_visible(unsaved) and standing(tab) == "Town 2 of 8, Score 30"
   press_main_button(tab)
   give_up(tab, 6)
@@ -171,7 +171,7 @@ test "a result that couldn't be saved is saved with the next move" {
   clear_town(tab)
   tab.set_storage_full(false)
   press_main_button(tab)
-  tab.click("Give up")
+  forfeit_town(tab)
   expect not tab.is_visible(unsaved)
   reload(tab)
   tab.click("Continue the expedition")

@@ -50,6 +50,9 @@ pub live has_started_over = @round?.has_started_over else false
 // An expedition's town gets one look, even if this tab came to it as a single town.
 pub live may_start_over = @outing is none and expeditions.begun_town != @address
 
+// Until floor 1 is lit, a press on "Give up" may be a second tap on the button that began the town.
+pub live may_forfeit = @stage != :falling(0)
+
 // How much of its time the stage has used, from 0 to 1.
 pub live progress = progress_of(@round) else 0.0
 
@@ -211,6 +214,7 @@ pub fn drill() {
 }
 
 pub fn forfeit() {
+  if not @may_forfeit { return }
   dealt = @outing?.dealt else return
   leave()
   @outing = Outing { dealt, ended: expeditions.forfeit(dealt) }

@@ -109,6 +109,12 @@ pub fn set_out() -> BrowserTab {
   tab
 }
 
+// Waits for floor 1 of an expedition's town to be lit, and gives up.
+pub fn forfeit_town(tab: BrowserTab) {
+  wait(1300ms)
+  tab.click("Give up")
+}
+
 // The town and the score in the header, as in "Town 2 of 8, Score 30".
 pub fn standing(tab: BrowserTab) -> Text { tab.texts(css(".standing > *")).join(", ") }
 

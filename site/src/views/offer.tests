@@ -1,7 +1,7 @@
 import test_tabs { BrowserTab, css, wait }
 import ../playing {
-  bests, clear_town, dig, find_true_patch, heading, mark, noted_digs, open_after, open_game,
-  open_only_on, press_main_button, read_plans, reload, set_out, shafts, standing,
+  bests, clear_town, dig, find_true_patch, forfeit_town, heading, mark, noted_digs, open_after,
+  open_game, open_only_on, press_main_button, read_plans, reload, set_out, shafts, standing,
 }
 import ../rules/expedition { Ending }
 import ../rules/sketch { at }
@@ -143,7 +143,7 @@ test "between towns the main button continues the expedition, but not once a tow
 test "the main button follows another tab, so that Enter never forfeits its town" {
   (first, second) = (set_out(), open_game())
   expect is_main_button(second, "Follow the hen")
-  first.click("Give up")
+  forfeit_town(first)
   expect is_main_button(second, "Continue the expedition")
   press_main_button(first)
   expect is_main_button(second, "Follow the hen")

@@ -26,7 +26,14 @@ pub view GiveUp() {
   } else {
     <div class="give-up">
       <p id="stakes" class="hint">"Giving up forfeits this town, for 0 points."</p>
-      <button class="ghost" aria-describedby="stakes" on.click={game.forfeit()}>"Give up"</button>
+      <button
+        class="ghost"
+        aria-describedby="stakes"
+        disabled={not game.may_forfeit}
+        on.click={game.forfeit()}
+      >
+        "Give up"
+      </button>
     </div>
   }
 }

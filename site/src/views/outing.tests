@@ -1,7 +1,8 @@
 import test_tabs { BrowserTab, css, wait }
 import ../playing {
-  attribute, open_after, press_for_town, begun_town, bests, clear_town, dig, find_true_patch,
-  heading, mark, noted_digs, open_game, press_main_button, read_plans, set_out, standing,
+  attribute, begun_town, bests, clear_town, dig, find_true_patch, forfeit_town, heading, mark,
+  noted_digs, open_after, open_game, press_for_town, press_main_button, read_plans, set_out,
+  standing,
 }
 import ../rules/builder { Address }
 import ../rules/expedition { Ending }
@@ -148,7 +149,7 @@ test "giving up all eight scores nothing, notes nothing, and never shows a town 
 
 test "a single town has no score, and no warning of a forfeit" {
   tab = set_out()
-  tab.click("Give up")
+  forfeit_town(tab)
   tab.click("Take a break")
   tab.click("Follow the hen")
   expect standing(tab) == "" and not tab.has_text(css("body"), "forfeit")
@@ -163,16 +164,20 @@ test "the second half of a double click doesn't forfeit a town, begin one or ski
   tab.click("Continue the expedition")
   (width, height) = each((1280, 720), (844, 390), (390, 664))
   tab.resize(width, height)
+  wait(1300ms)
   tab.double_click("Give up")
   expect heading(tab) == "Town 7 forfeited"
   tab.double_click("Next town: 3 floors")
   expect heading(tab) == "Floor 1 of 3" and standing(tab) == "Town 8 of 8, Score 0"
-  tab.click("Give up")
+  forfeit_town(tab)
   tab.double_click("See the summary")
   expect heading(tab) == "The expedition is over"
 }
 
-fn tap(tab: BrowserTab) {
+// This goes by the button's place, since a step that names a disabled button waits for it.
+fn tap(tab: BrowserTab, button: Str) {
+  (box, around) = (tab.bounding_box(button), tab.bounding_box(css(".controls")))
+  tab.point_at(css(".controls"), box.x - around.x + box.width / 2.0, box.y - around.y + 3.0)
   tab.pointer_down()
   tab.pointer_up()
 }
@@ -180,23 +185,20 @@ fn tap(tab: BrowserTab) {
 test "a slow second tap, which lands on Give up, doesn't forfeit a town that she hasn't seen" {
   tab = open_game()
   tab.resize(667, 320)
-  tab.point_at("Start an expedition", 100.0, 3.0)
   for town in 1..=2 {
-    tap(tab)
+    tap(tab, if town == 1 { "Start an expedition" } else { "Next town: 3 floors" })
     wait(600ms)
-    tab.point_at("Give up", 100.0, 10.0)
-    tap(tab)
+    tap(tab, "Give up")
     wait(700ms)
     expect heading(tab) == "Floor 1 of 3" and tab.count(css(".plan")) == 1
-    expect tab.is_focused("Next floor")
+    expect not tab.is_focused("Give up")
 
     tab.click("Give up")
     expect heading(tab) == "Town {town} forfeited"
     wait(1s)
-    tab.hover("Next town: 3 floors")
   }
 
-  tap(tab)
+  tab.click("Next town: 3 floors")
   wait(1300ms)
   tab.click("Next floor")
   expect heading(tab) == "Floor 2 of 3" and tab.count(css(".plan")) == 0
@@ -234,8 +236,7 @@ test "however she came to a town, no press on any button ends it before she has 
   for _ in 0..4 {
     for label in tab.texts(css("main button")) {
       expect tab.is_disabled(label)
-      tab.hover(label)
-      tap(tab)
+      tap(tab, label)
     }
 
     expect tab.count(css(".plan")) == 0 and tab.stored(:local, "expeditions") == begun

@@ -1,5 +1,5 @@
 import test_tabs { BrowserTab, css, wait }
-import ../playing { open_after, shafts }
+import ../playing { forfeit_town, open_after, shafts }
 
 with test_tabs
 
@@ -65,7 +65,7 @@ test "the eight shafts stand side by side, each as deep as its town, on a phone 
 test "after a forfeit, only the towns so far have shafts" {
   tab = open_after([:clear])
   tab.click("Continue the expedition")
-  tab.click("Give up")
+  forfeit_town(tab)
   expect shafts(tab)
     == ["Town 1, 3 floors: Clear, 30 points", "Town 2, 4 floors: Forfeited, 0 points"]
 }
