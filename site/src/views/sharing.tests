@@ -1,7 +1,9 @@
 import test_tabs { BrowserTab, css, open_tab, wait }
-import ../playing { dig, enter_town, heading, open_game, open_only_on, read_plans }
+import ../playing {
+  clear_town, dig, enter_town, follow_link, heading, open_game, open_only_on, read_plans, reload,
+}
 import ../rules/builder { Address }
-import ../rules/sketch { names }
+import ../rules/sketch { at, names }
 
 with test_tabs
 
@@ -119,6 +121,54 @@ test "an invitation goes once it's taken up or turned down" {
   tab.click("Follow the hen")
   wait(5s)
   expect heading(tab) == "Floor 1 of 3"
+}
+
+fn choices(tab: BrowserTab) -> List<Text> { tab.texts(css(".choice [aria-pressed=true]")) }
+
+// From the dark before floor 1, this checks the town's floors and its glance, and stops on floor 2.
+fn expect_town(tab: BrowserTab, depth: Int, glance: Duration) {
+  wait(glance + 800ms)
+  expect heading(tab) == "Floor 1 of {depth}"
+  wait(600ms)
+  expect heading(tab) == "Floor 2 of {depth}"
+}
+
+// From floor 2, this digs where the last floor is solid and the one above it is open.
+fn miss_town(tab: BrowserTab) {
+  [.., above, last] = read_plans(tab) else panic("there are too few plans")
+  dig(tab, open_only_on([above, last], [0])[0])
+}
+
+test "trying other towns after a friend's link keeps its glance, and leaves her choices alone" {
+  tab = open_game()
+  tab.click("3 floors")
+  tab.click("10 s")
+  follow_link(tab, "/?town=4321&floors=7&pace=sprint")
+  _ = read_plans(tab)
+  dig(tab, at("F6"))
+  tab.click("Try another town")
+  expect_town(tab, 7, 3s)
+  miss_town(tab)
+  tab.click("Try another town")
+  expect_town(tab, 7, 3s)
+  tab.click("Give up")
+  reload(tab)
+  expect choices(tab) == ["3", "10 s"]
+}
+
+test "going deeper saves the floors in a run that she began, but not in one that a link did" {
+  tab = enter_town(Address { number: 4540, depth: 3 })
+  _ = read_plans(tab)
+  dig(tab, at("K8"))
+  tab.click("Go deeper: 4 floors")
+  tab.click("Give up")
+  expect choices(tab) == ["3", "6 s"]
+
+  tab.click("Follow the hen")
+  clear_town(tab)
+  tab.click("Go deeper: 4 floors")
+  tab.click("Give up")
+  expect choices(tab) == ["4", "6 s"]
 }
 
 test "a damaged link opens the usual first screen" {
