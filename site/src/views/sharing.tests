@@ -1,8 +1,11 @@
+import random
 import test_tabs { BrowserTab, css, open_tab, wait }
 import ../playing {
-  clear_town, dig, enter_town, follow_link, heading, open_game, open_only_on, read_plans, reload,
+  clear_town, dig, enter_town, press_main_button, follow_link, heading, open_game, open_only_on,
+  read_plans, reload,
 }
 import ../rules/builder { Address }
+import ../rules/round { Pace }
 import ../rules/sketch { at, names }
 
 with test_tabs
@@ -169,6 +172,38 @@ test "going deeper saves the floors in a run that she began, but not in one that
   tab.click("Go deeper: 4 floors")
   tab.click("Give up")
   expect choices(tab) == ["4", "6 s"]
+}
+
+test "however a run from a link goes, it keeps the link's glance and saves no choice" {
+  set_time_limit(2m)
+  (floors, pace) = each((3, Pace.sprint), (4, Pace.stroll), (6, Pace.trot), (7, Pace.sprint))
+  var rng = random.new(floors), depth = floors
+  tab = open_game()
+  if floors != 3 {
+    tab.click("5 floors")
+    tab.click(if pace == :trot { "3 s" } else { "6 s" })
+  }
+
+  chosen = tab.stored(:local, "settings")
+  follow_link(tab, "/?town=4821&floors={floors}&pace={pace.name}")
+  for _ in 0..6 {
+    if rng.below(3) == 0 { tab.click("Start over") }
+    if rng.below(2) == 0 {
+      clear_town(tab)
+      depth = min(depth + 1, 7)
+    } else {
+      expect_town(tab, depth, 1ms * pace.glance)
+      miss_town(tab)
+    }
+
+    tab.click("Send this town to a friend")
+    expect (tab.copied() else "").ends_with("&pace={pace.name}")
+    press_main_button(tab)
+    expect heading(tab) == "Floor 1 of {depth}" and tab.stored(:local, "settings") == chosen
+  }
+
+  tab.click("Give up")
+  expect tab.stored(:local, "settings") == chosen
 }
 
 test "a damaged link opens the usual first screen" {
