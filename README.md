@@ -52,6 +52,8 @@ hold. So only single towns have it. An expedition could have it at the price of 
 11. Starting over gives the very same plans and landmarks, and never changes your saved choices.
 12. A dig after starting over never changes what the notes show.
 13. Until the notes are erased, a second dig in a town is never noted.
+14. Nothing that follows from a link changes your saved choices. Its run of towns keeps its glance
+    until you're back at the first screen. In a run that you began, "Go deeper" saves the floors.
 
 Where the brief was silent:
 
@@ -243,6 +245,8 @@ a page. No proof rules out a panic or a hang.
   and the summary is measured in five windows.
 - Rule 13 on the page. Two tabs' random links, fresh starts, drills, reloads and erasures are
   compared with a plain model.
+- Rule 14. Runs of six towns from a link, with random clear digs, misses and fresh starts, have to
+  keep its glance and save no choice.
 - The false patches of any pile of sheets. These and the verdicts are compared with a plain model,
   in a sample of towns.
 - How often a player with no weak part is told of one. A test counts every way that her ten digs can

@@ -35,6 +35,9 @@ var round: Round? = none
 pub var outing: Outing? = none
 pub var summarized: Expedition? = none
 
+// Whether a link began this run of towns. If so, its floors are a friend's choice and not hers.
+var is_from_link = false
+
 // The levels whose tracings the player has lifted off the finished stack.
 var lifted = Set<Int>()
 
@@ -126,8 +129,13 @@ fn frame_time() -> Int {
   (await Window.next_frame()).to_int() else panic("a frame has no time")
 }
 
+pub fn follow_link(destination: Address, sent_pace: Pace) {
+  @is_from_link = true
+  start(destination, sent_pace)
+}
+
 // Starts a single town. If it's the one that an expedition has begun, that would be a second look.
-pub fn start(destination: Address, chosen_pace: Pace) {
+fn start(destination: Address, chosen_pace: Pace) {
   if expeditions.ledger.latest is some(now) and now.begun == destination {
     _ = expeditions.forfeit(now)
   }
@@ -136,7 +144,8 @@ pub fn start(destination: Address, chosen_pace: Pace) {
 }
 
 fn go_down(destination: Address, chosen_pace: Pace) {
-  leave()
+  @outing = none
+  @summarized = none
   @visited = destination
   @round = Round(destination.depth, chosen_pace)
   @lifted = Set<Int>()
@@ -147,7 +156,7 @@ fn draw_number() -> DealtNumber { builder.first_dealt + Random.below(builder.dea
 
 pub fn start_new(depth: Depth) {
   drawn = Address { number: draw_number(), depth }
-  settings.set_depth(depth)
+  if not @is_from_link { settings.set_depth(depth) }
 
   // The town that she's leaving isn't in the notes if she has just erased them.
   taken = [expeditions.begun_town, @visited].filter_map(known => known)
@@ -236,4 +245,5 @@ pub fn leave() {
   @visited = none
   @outing = none
   @summarized = none
+  @is_from_link = false
 }

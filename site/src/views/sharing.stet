@@ -31,7 +31,7 @@ pub view Invited(sent: Invitation) {
 }
 
 fn accept(sent: Invitation) {
-  game.start(sent.address, sent.pace)
+  game.follow_link(sent.address, sent.pace)
   forget_link()
 }
 
