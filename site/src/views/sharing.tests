@@ -206,13 +206,35 @@ test "however a run from a link goes, it keeps the link's glance and saves no ch
   expect tab.stored(:local, "settings") == chosen
 }
 
-test "a damaged link opens the usual first screen" {
+const damaged = "That link is damaged, so this isn't the town you were sent. Ask for it again."
+
+test "a damaged link opens the usual first screen, which says so until she starts a town" {
   query = each(
     "town=0&floors=3&pace=trot",
     "town=4821&floors=8&pace=trot",
     "town=x&floors=3&pace=trot",
     "town=4821",
+    "town=4540&floors=3&pace=trot.",
+    "town=4540&floors=3",
+    "town=4540&floors=8&pace=trot",
   )
   tab = open_game("/?{query}")
   expect tab.count(css(".invited")) == 0 and tab.is_visible("3 floors")
+  expect tab.is_visible(damaged) and tab.is_focused("Follow the hen")
+  tab.click("Follow the hen")
+  expect tab.is_focused("Next floor")
+  tab.click("Give up")
+  expect not tab.is_visible(damaged)
+  reload(tab)
+  expect not tab.is_visible(damaged)
+}
+
+test "the other parts of an address are ignored" {
+  tab = open_game("/?utm_source=mail")
+  expect not tab.is_visible(damaged) and tab.is_visible("3 floors")
+  tab.click("Follow the hen")
+  expect tab.address() == "/?utm_source=mail"
+
+  tab.visit("/?town=4540&floors=3&pace=trot&utm_source=mail")
+  expect not tab.is_visible(damaged) and tab.has_text(css(".invited"), "town 4540, with 3 floors")
 }
