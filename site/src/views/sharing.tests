@@ -1,10 +1,11 @@
 import random
 import test_tabs { BrowserTab, css, open_tab, wait }
 import ../playing {
-  clear_town, dig, enter_town, press_main_button, follow_link, heading, open_game, open_only_on,
-  read_plans, reload,
+  clear_town, dig, enter_town, press_main_button, follow_link, heading, open_after, open_game,
+  open_only_on, read_plans, reload,
 }
 import ../rules/builder { Address }
+import ../rules/expedition { Ending }
 import ../rules/round { Pace }
 import ../rules/sketch { at, names }
 
@@ -237,4 +238,46 @@ test "the other parts of an address are ignored" {
 
   tab.visit("/?town=4540&floors=3&pace=trot&utm_source=mail")
   expect not tab.is_visible(damaged) and tab.has_text(css(".invited"), "town 4540, with 3 floors")
+}
+
+test "every address is an invitation, or is called damaged, or has no part of a link" {
+  set_time_limit(2m)
+  tab = open_game()
+
+  // In each list the part is missing, then good, and then bad in various ways.
+  for i, town in ["", "&town=4540", "&town", "&town=10000", "&town=%E0%"] {
+    for j, floors in ["", "&floors=3", "&floors=", "&floors=2"] {
+      for k, pace in ["", "&pace=trot", "&pace=tro", "&pace=trot)"] {
+        tab.visit("/?from=mail{town}{floors}{pace}")
+        is_good = (i, j, k) == (1, 1, 1)
+        expect tab.is_visible(css(".invited")) == is_good and tab.is_visible("3 floors") != is_good
+        expect tab.is_visible(damaged) == (not is_good and (i, j, k) != (0, 0, 0))
+      }
+    }
+  }
+}
+
+test "word of a damaged link outlasts choices and reloads, but not a town of any kind" {
+  (endings, button) = each(
+    (0, "Follow the hen"),
+    (0, "Start an expedition"),
+    (1, "Follow the hen"),
+    (1, "Continue the expedition"),
+    (8, "Start another expedition"),
+  )
+
+  tab = if endings == 0 { open_game() } else { open_after(List.filled(endings, Ending.clear)) }
+  tab.visit("/?town=4540&floors=3&pace=trot.")
+  tab.click("4 floors")
+  reload(tab)
+  expect tab.is_visible(damaged)
+  if endings == 8 { tab.click("See your last expedition") }
+  tab.click(button)
+  wait(1300ms)
+  expect tab.is_focused("Next floor")
+  tab.click("Give up")
+  if tab.is_visible("Take a break") { tab.click("Take a break") }
+  expect tab.is_visible("3 floors") and not tab.is_visible(damaged)
+  reload(tab)
+  expect not tab.is_visible(damaged)
 }
