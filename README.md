@@ -54,6 +54,8 @@ hold. So only single towns have it. An expedition could have it at the price of 
 13. Until the notes are erased, a second dig in a town is never noted.
 14. Nothing that follows from a link changes your saved choices. Its run of towns keeps its glance
     until you're back at the first screen. In a run that you began, "Go deeper" saves the floors.
+15. If an address has any of `town`, `floors` and `pace`, but isn't a good link, the first screen
+    says that it's damaged, until you start any town. Its other parts are ignored.
 
 Where the brief was silent:
 
@@ -217,8 +219,9 @@ a page. No proof rules out a panic or a hang.
   a percentage is within half a point. Early, middle and late are as described above.
 - **A weakest part is named exactly when the rule above says so,** which keeps rule 7. Its bar is
   never shorter than another's, and no part is named if each dig slipped on every floor or on none.
-- **A link's town, floors and glance read back as they were written.** Joining them into a link, and
-  taking that apart, are only tested.
+- **A link's town, floors and glance read back as they were written,** and an address with any of
+  them is read as a good link or a damaged one, never as none. Joining them into a link, taking that
+  apart, which bad values count as damage and what the page then says are only tested.
 - **The page only counts a link as copied if the browser said so.**
 
 ## What's only tested

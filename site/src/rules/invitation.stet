@@ -9,8 +9,19 @@ pub fn Invitation.query(self) -> Text {
   "?town={@address.number}&floors={@address.depth}&pace={@pace.name}"
 }
 
+// What the page's address has of a link.
+pub type Link = absent | damaged | good(Invitation)
+
+pub fn Link.read(number: Str?, floors: Str?, pace: Str?) -> Link {
+  // No part of a link is passed over in silence.
+  claim (result == :absent) == (number is none and floors is none and pace is none)
+
+  if Invitation.parse(number, floors, pace) is some(sent) { return :good(sent) }
+  if number is none and floors is none and pace is none { :absent } else { :damaged }
+}
+
 // This is none if any part is missing or makes no sense.
-pub fn Invitation.parse(number: Str?, floors: Str?, pace: Str?) -> Invitation? {
+fn Invitation.parse(number: Str?, floors: Str?, pace: Str?) -> Invitation? {
   address = Address {
     number: try TownNumber.of(try (try number).to_int()),
     depth: try Depth.of(try (try floors).to_int()),
@@ -21,5 +32,5 @@ pub fn Invitation.parse(number: Str?, floors: Str?, pace: Str?) -> Invitation? {
 
 // A link's three parts are read back as the town and the pace that they were written from.
 pub proof fn parts_read_back(sent: Invitation) {
-  claim Invitation.parse("{sent.address.number}", "{sent.address.depth}", sent.pace.name) == sent
+  claim Link.read("{sent.address.number}", "{sent.address.depth}", sent.pace.name) == :good(sent)
 }

@@ -7,10 +7,16 @@ import ../expeditions
 import ../game
 import ../notebook
 import ../rules/builder
-import ../rules/invitation { Invitation }
+import ../rules/invitation { Invitation, Link }
 
-pub live received =
-  Invitation.parse(router.query("town"), router.query("floors"), router.query("pace"))
+pub live received = Link.read(router.query("town"), router.query("floors"), router.query("pace"))
+
+// The link leaves the address as any town starts, so that a reload doesn't bring its warning back.
+task forget_damaged_link {
+  run while @received == :damaged and game.stage is not none
+
+  forget_link()
+}
 
 pub view Invited(sent: Invitation) {
   live address = sent.address

@@ -250,7 +250,8 @@ test "every address is an invitation, or is called damaged, or has no part of a 
       for k, pace in ["", "&pace=trot", "&pace=tro", "&pace=trot)"] {
         tab.visit("/?from=mail{town}{floors}{pace}")
         is_good = (i, j, k) == (1, 1, 1)
-        expect tab.is_visible(css(".invited")) == is_good and tab.is_visible("3 floors") != is_good
+        expect tab.is_visible(css(".invited")) == is_good
+          and tab.is_visible(css(".offer")) != is_good
         expect tab.is_visible(damaged) == (not is_good and (i, j, k) != (0, 0, 0))
       }
     }

@@ -19,7 +19,12 @@ pub view Welcome() {
     </ol>
   </div>
   <div class="controls">
-    if sharing.received is some(sent) {
+    if sharing.received == :damaged {
+      <p class="caution" role="alert">
+        "That link is damaged, so this isn't the town you were sent. Ask for it again."
+      </p>
+    }
+    if sharing.received is :good(sent) {
       <sharing.Invited sent={sent}/>
     } else {
       <button
