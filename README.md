@@ -22,12 +22,6 @@ It's written in Stet, whose pages are experimental. It has only been tried in Ch
     stet prove          # proves the claims
     stet release        # writes the site to site/dist
 
-## An open question
-
-Should an expedition have "Start over"? Its ticket offers it beside "Give up" and makes no
-exception, but in an expedition it would be a second look at a town that scores, and rule 9 has to
-hold. So only single towns have it. An expedition could have it at the price of forfeiting the town.
-
 ## The rules that it keeps
 
 1. Exactly one connected patch of cells is open on every level, and all of it is in a room on
@@ -94,11 +88,12 @@ ask first, and you can press it as often as you like until the drill starts.
 - Once you've drilled it, the town counts as dug, in every tab and after a reload. No later dig
   there is noted, its link says that you've dug there, and it isn't dealt while another of its depth
   is left. Erasing the notes forgets it.
+- An expedition has no "Start over", even for a forfeit, and that's settled.
 
 Where the ticket was silent:
 
-- To keep rule 9, it isn't offered in an expedition's town, nor in a single town while another tab's
-  expedition happens to have begun that very town.
+- To keep rule 9, it isn't offered in a single town while another tab's expedition happens to have
+  begun that very town.
 - Where it's offered, the chase says that only starting over shows a plan again.
 - Notes that show no digs have no button to erase them, even if such a town counts as dug.
 
