@@ -6,6 +6,7 @@ import widgets/toasts
 import ./expeditions
 import ./game
 import ./notebook
+import ./rules/journal { Journal }
 import ./rules/round { Round }
 import ./settings
 import ./views/board { Hatching }
@@ -39,7 +40,7 @@ spec fn is_first_time_down() -> Bool {
   any Round.drill(drilled) returned some(_) { not drilled.has_started_over }
 }
 
-claim before notebook.record(_, has_started_over) { has_started_over or is_first_time_down() }
+claim before Journal.record(_, _, has_started_over) { has_started_over or is_first_time_down() }
 claim before expeditions.record(_, _) { is_first_time_down() }
 
 // Nothing else writes to the browser's storage, so there's no way around those.
