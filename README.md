@@ -66,7 +66,7 @@ Where the brief was silent:
 - A dig is noted when the drill starts. A town that you give up, start over or dig again isn't
   noted. Your first dig in a town counts, even if you gave up and had a second look before it.
 - The first screen shows the answer to town 706 with 3 floors, so a dig there is never noted. Its
-  link says so, in place of whether you've dug there. One that's in old notes stays in them.
+  link says so, in place of whether you've dug there. A dig there that's in old notes stays in them.
 - If the browser won't save, the game goes on, and the page says so between rounds.
 - The clock stops while the tab is hidden.
 - In the smallest windows a round has no cutaway, and its words and main button are beside the
@@ -83,8 +83,8 @@ ask first, and you can press it as often as you like until the drill starts.
 
 - It takes you to the dark second before floor 1 of the same town, at the same glance, and every
   floor has its full time again. Your mark is gone, and the main button has the focus.
-- A dig after any press of it isn't noted, and its verdict says so. Your next town is noted as usual,
-  and so is a later visit to this one if you left without drilling.
+- A dig after any press of it isn't noted, and its verdict says so. Your next town is noted as
+  usual, and so is a later visit to this one if you left without drilling.
 - Once you've drilled it, the town counts as dug, in every tab and after a reload. No later dig
   there is noted, its link says that you've dug there, and it isn't dealt while another of its depth
   is left. Erasing the notes forgets it.
@@ -238,9 +238,9 @@ a page. No proof rules out a panic or a hang.
   stack, the false patches, the cutaway, the drill's log and the notes against them, mostly in towns
   of three floors and of seven. The hint is read for every pile of sheets in a town of each depth.
 - Expeditions on the page: whole games, reloads in the chase, the marking and the drill, two tabs, a
-  browser that won't save, that no result shows early, that no button works before floor 1 is lit,
-  and that single towns leave them alone. Three tabs' random moves are compared with a plain model,
-  and the summary is measured in five windows.
+  browser that won't save, that no result shows early, that no button ends a town before floor 1 is
+  lit, and that single towns leave them alone. Three tabs' random moves are compared with a plain
+  model, and the summary is measured in five windows.
 - Rule 13 on the page. Two tabs' random links, fresh starts, drills, reloads and erasures are
   compared with a plain model.
 - Rule 14. Runs of six towns from a link, with random clear digs, misses and fresh starts, have to
