@@ -215,6 +215,25 @@ test "making room in the smallest windows costs the others none of their board" 
   }
 }
 
+test "one pixel of the window decides where the words go, and whether there's a cutaway" {
+  tab = open_game("/?town=4540&floors=3&pace=stroll")
+  tab.click("Follow the hen")
+  wait(1300ms)
+  for (width, height, board_width, are_words_beside, has_cutaway) in [
+    (400, 400, 220.0, true, false), (400, 401, 171.0, false, true),
+    (560, 300, 252.0, true, false), (561, 300, 148.0, true, true),
+    (992, 1000, 584.0, false, true), (993, 1000, 433.0, true, true),
+  ] {
+    tab.resize(width, height)
+    (board, words) = (board_box(tab), tab.bounding_box(css(".story")))
+    expect board.width.round() == board_width
+    expect (words.x >= board.x + board.width) == are_words_beside
+    expect (words.y + words.height <= board.y) != are_words_beside
+    expect tab.is_visible(css(".cutaway")) == has_cutaway
+    expect heading(tab) == "Floor 1 of 3" and tab.count(css(".plan")) == 1
+  }
+}
+
 // A hover fails if the button can't be scrolled to, or if something else is on top of it.
 fn expect_usable(tab: BrowserTab) {
   for (width, height) in [

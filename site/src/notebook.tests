@@ -137,3 +137,26 @@ test "notes that were saved with nothing but their digs still load, and are kept
   reload(tab)
   expect tab.texts(css(".part .figure")) == ["1 of 1 slipped", "0 of 1 slipped", "0 of 1 slipped"]
 }
+
+test "a saved town that counts as dug but isn't noted shows on its link, and not in the notes" {
+  tab = open_game()
+  tab.store(:local, "journal", `{"digs":[],"unnoted":[{"number":4540,"depth":3}]}`)
+  visit(tab, link_to(small_town))
+  expect tab.has_text(css(".invited"), dug_before)
+  expect tab.has_text(css(".pattern"), "Dig a few shafts")
+  expect not tab.is_visible("Erase these notes")
+
+  visit(tab, "/?town=4540&floors=4&pace=trot")
+  expect not tab.has_text(css(".invited"), "notes")
+}
+
+test "the example's link still calls it the example once she has started it over and dug there" {
+  tab = enter_town(builder.example)
+  tab.click("Start over")
+  dig_at(tab, "G8")
+  expect heading(tab) == "So close"
+  expect tab.is_visible("You started over, so this dig isn't in your notes.")
+
+  visit(tab, "/?town=706&floors=3&pace=trot")
+  expect tab.has_text(css(".invited"), is_example) and not tab.has_text(css(".invited"), dug_before)
+}

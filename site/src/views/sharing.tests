@@ -2,7 +2,7 @@ import random
 import test_tabs { BrowserTab, css, open_tab, wait }
 import ../playing {
   clear_town, dig, enter_town, press_main_button, follow_link, heading, open_after, open_game,
-  open_only_on, read_plans, reload,
+  open_only_on, read_plans, reload, set_out,
 }
 import ../rules/builder { Address }
 import ../rules/expedition { Ending }
@@ -281,4 +281,14 @@ test "word of a damaged link outlasts choices and reloads, but not a town of any
   expect tab.is_visible("3 floors") and not tab.is_visible(damaged)
   reload(tab)
   expect not tab.is_visible(damaged)
+}
+
+test "word of a damaged link outlasts abandoning an expedition, and the main button has the focus" {
+  tab = set_out()
+  clear_town(tab)
+  tab.visit("/?town=4540&floors=3")
+  expect tab.is_visible(damaged) and tab.is_focused("Continue the expedition")
+  tab.click("Abandon the expedition")
+  tab.click("Abandon")
+  expect tab.is_visible(damaged) and tab.is_focused("Follow the hen")
 }
