@@ -4,44 +4,21 @@ import ./notebook
 import ./rules/builder { Address, DealtNumber }
 import ./rules/expedition { Expedition, ending_of }
 import ./rules/grid { Cell }
-import ./rules/hen { Position }
 import ./rules/journal { Dig }
+import ./rules/outing { Outing }
 import ./rules/round { Pace, Round, Stage }
 import ./rules/shaft { outcome, rock_levels }
 import ./rules/town { Depth }
 import ./settings
 
-// After a stall, or in a tab that was hidden, no more than this many milliseconds count as passed.
-const longest_frame = 250
-
-// This tab's one look at a town of an expedition. It's never saved, so no other tab and no reload
-// can take it up.
-pub data Outing {
-  // The expedition as it stood when the town was begun.
-  dealt: Expedition,
-  // How it stood once this tab had ended the town. It stays none if another tab got there first.
-  ended: Expedition? = none,
-}
-
-pub fn Outing.town_number(self) -> Int { @dealt.legs.size + 1 }
-
-pub fn Outing.latest(self) -> Expedition { @ended else @dealt }
-
-pub fn Outing.points(self) -> Int { @ended?.legs.last()?.points() else 0 }
-
 // These are none on the first screen.
 var visited: Address? = none
-var round: Round? = none
+pub var round: Round? = none
 pub var outing: Outing? = none
 pub var summarized: Expedition? = none
 
 // Whether a link began this run of towns. If so, its floors are a friend's choice and not hers.
 var is_from_link = false
-
-// The levels whose tracings the player has lifted off the finished stack.
-var lifted = Set<Int>()
-
-var is_motion_reduced = Window.matches_media("(prefers-reduced-motion: reduce)")
 
 pub live address = @visited else builder.example
 pub live town = builder.build(@address)
@@ -56,24 +33,6 @@ pub live may_start_over = @outing is none and expeditions.begun_town != @address
 // Until floor 1 is lit, a press on "Give up" may be a second tap on the button that began the town.
 pub live may_forfeit = @stage != :falling(0)
 
-// How much of its time the stage has used, from 0 to 1.
-pub live progress = progress_of(@round) else 0.0
-
-pub live chased_level: Int? = match @stage {
-  some(:falling(level) | :looking(level)) => level
-  else => none
-}
-
-pub live hen_runs = hen.runs(@town.floors)
-
-// This is none unless she's being chased.
-pub live hen_position: Position? = match @stage {
-  some(:falling(level)) => hen.position(@hen_runs[level], 0.0)
-  some(:looking(level)) =>
-    hen.position(@hen_runs[level], if @is_motion_reduced { 0.0 } else { @progress })
-  else => none
-}
-
 // Where the shaft is, once the drill has started.
 pub live shaft: Cell? = if @stage is some(now) { now.drilled() } else { @town.true_patch[0] }
 
@@ -82,51 +41,6 @@ pub live floors_reached = match @stage {
   some(:drilling(_, level)) => level + 1
   some(:finished(_)) | none => @address.depth
   else => 0
-}
-
-// The levels whose tracings are on the stack.
-pub live stacked =
-  List.filled_by(@floors_reached, level => level).filter(level => not @lifted.has(level))
-
-// The one floor that she has left ticked. A drill's first sheet doesn't count.
-pub live lone_level: Int? = if @is_finished and @stacked is [level] { level } else { none }
-
-// The outing's expedition as it stands now, whichever tab has played it since. It's none if another
-// tab has abandoned it, or has finished it and started afresh.
-pub live standing: Expedition? = match @outing {
-  some(Outing { ended: some(last), .. }) if last.is_finished() => last
-  some(seen) if expeditions.ledger.latest?.serial == seen.dealt.serial => expeditions.ledger.latest
-  else => none
-}
-
-// A result is saved as the drill starts, but isn't shown until it stops.
-pub live shown_score = match @outing {
-  some(seen) if seen.ended is not none and @stage is some(:drilling(_, _)) => seen.dealt.score()
-  some(seen) => (@standing else seen.latest()).score()
-  none => 0
-}
-
-fn progress_of(playing: Round?) -> F64? {
-  current = try playing
-  F64(current.elapsed) / F64(try current.time_allowed())
-}
-
-task keep_time {
-  run while @round?.time_allowed() is not none
-
-  var last_frame = await frame_time()
-  loop {
-    now = await frame_time()
-    if edit @round is some(current) {
-      current.pass_time((now - last_frame).clamp(0, longest_frame))
-    }
-
-    last_frame = now
-  }
-}
-
-fn frame_time() -> Int {
-  (await Window.next_frame()).to_int() else panic("a frame has no time")
 }
 
 pub fn follow_link(destination: Address, sent_pace: Pace) {
@@ -148,7 +62,6 @@ fn go_down(destination: Address, chosen_pace: Pace) {
   @summarized = none
   @visited = destination
   @round = Round(destination.depth, chosen_pace)
-  @lifted = Set<Int>()
   Window.scroll("html", 0, 0)
 }
 
@@ -190,6 +103,10 @@ fn enter(now: Expedition) {
   }
 }
 
+pub fn pass_time(milliseconds: Size) {
+  if edit @round is some(current) { current.pass_time(milliseconds) }
+}
+
 pub fn hurry() {
   if edit @round is some(current) { current.hurry() }
 }
@@ -228,16 +145,6 @@ pub fn forfeit() {
   leave()
   @outing = Outing { dealt, ended: expeditions.forfeit(dealt) }
   Window.scroll("html", 0, 0)
-}
-
-pub fn set_stacked(level: Int, is_stacked: Bool) {
-  if is_stacked { @lifted.swap_remove(level) } else { @lifted.add(level) }
-}
-
-// Leaves only this floor ticked, or ticks them all if it's already alone.
-pub fn toggle_alone(level: Int) {
-  was_alone = @lone_level == level
-  for other in 0..@address.depth { set_stacked(other, was_alone or other == level) }
 }
 
 pub fn leave() {

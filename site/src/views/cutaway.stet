@@ -1,7 +1,9 @@
 // The town from the side. It shows how deep the chase has gone, and then what the drill meets.
+import ../clock
 import ../game
 import ../rules/grid { Cell }
 import ../rules/shaft
+import ../runaway
 import ./hen { Hen }
 import ./section { ground }
 import ./strata { Bedrock, Countryside, Cut, HouseFronts, Stratum }
@@ -17,7 +19,7 @@ pub view Cutaway() {
         if game.shaft is some(cell) and level < game.floors_reached {
           <Cut floor={game.town.floors[level]} row={cell.row}/>
         } else {
-          <HouseFronts level={level} is_lit={game.chased_level == level}/>
+          <HouseFronts level={level} is_lit={runaway.level == level}/>
         }
       </Stratum>
     }
@@ -34,7 +36,7 @@ pub view Cutaway() {
 }
 
 view ChasedHen(level: Int) {
-  if game.hen_position is some(position) {
+  if runaway.position is some(position) {
     x = F64(section.column_middle(0)) + position.x * F64(section.column_width)
     <g class="descending" style.translate="0 {section.pavement(level, game.town.depth()) - 15}px">
       <g transform="translate({x.to_fixed(1)} 0) scale(0.85)">
@@ -49,7 +51,7 @@ view ChasedHen(level: Int) {
 
 view WaitingHen() {
   live bottom = game.town.depth() - 1
-  live column = game.hen_runs[@bottom].last()?.column else panic("a run is never empty")
+  live column = runaway.runs[@bottom].last()?.column else panic("a run is never empty")
   live y = section.pavement(@bottom, game.town.depth()) - 15
 
   <g transform="translate({section.column_middle(@column)} {@y}) scale(0.85)">
@@ -92,7 +94,7 @@ fn drilled_length() -> Int {
   thickness = section.level_height(game.town.depth())
   full = game.town.depth() * thickness - section.room_height / 2
   some(:drilling(_, level)) = game.stage else return full
-  ((F64(level) + game.progress) * F64(thickness)).to_int_clamped(0, full)
+  ((F64(level) + clock.progress) * F64(thickness)).to_int_clamped(0, full)
 }
 
 view Ending(cell: Cell, is_clear: Bool, length: Int) {

@@ -6,6 +6,7 @@ import ../game
 import ../rules/grid { Cell }
 import ../rules/shaft
 import ../rules/town { Depth }
+import ../sheets
 import ../words
 import ./outing { Award, Onward, OnwardWarning, TakeBreak }
 import ./saving { SaveWarning }
@@ -97,16 +98,16 @@ view Verdict(mark: Cell) {
 view LogRow(level: Int, mark: Cell) {
   live floor = game.town.floors[level]
   live is_open = @floor.is_open(mark)
-  live is_alone = game.lone_level == level
+  live is_alone = sheets.lone_level == level
 
   <li class="level-{level}">
     <label>
       <input
         type="checkbox"
         aria-label="Stack floor {level + 1}"
-        checked={game.stacked.has(level)}
+        checked={sheets.stacked.has(level)}
         disabled={not game.is_finished}
-        on.change={game.set_stacked(level, checked)}
+        on.change={sheets.set_stacked(level, checked)}
       />
       "Floor {level + 1}"
       if level < game.floors_reached {
@@ -121,7 +122,7 @@ view LogRow(level: Int, mark: Cell) {
       data-tip={if @is_alone { "Show all" } else { "Show alone" }}
       aria-pressed={@is_alone}
       disabled={not game.is_finished}
-      on.click={game.toggle_alone(level)}
+      on.click={sheets.toggle_alone(level)}
     >
       <Icon name={if @is_alone { icons.layers } else { icons.eye }}/>
       <span class="sr-only">"Show floor {level + 1} alone"</span>
@@ -130,14 +131,14 @@ view LogRow(level: Int, mark: Cell) {
 }
 
 view StackHint() {
-  live false_count = game.town.false_patches_on(game.stacked).size
+  live false_count = game.town.false_patches_on(sheets.stacked).size
 
   <p class="hint" role="status">
-    if game.stacked.size == game.town.depth() {
+    if sheets.stacked.size == game.town.depth() {
       "Untick a floor to lift its sheet."
-    } else if game.stacked.is_empty() {
+    } else if sheets.stacked.is_empty() {
       "Tick a floor to see its plan."
-    } else if game.stacked is [level] {
+    } else if sheets.stacked is [level] {
       "That's floor {level + 1} alone."
     } else if @false_count == 0 {
       "What's still open all joins the true patch."

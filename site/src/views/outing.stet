@@ -1,13 +1,23 @@
 // What an expedition adds to the page while one of its towns is being played.
-import ../game { Outing }
+import ../expeditions
+import ../game
 import ../rules/expedition { Expedition, town_count }
+import ../rules/outing { Outing }
 import ./saving { SaveWarning }
 import ./shafts { Shafts }
 
+// The expedition that this tab's town belongs to, unless another tab has done away with it.
+live current: Expedition? = game.outing?.current(expeditions.ledger)
+
+// The town and the score, in the header.
 pub view Standing(outing: Outing) {
+  // A result is saved as the drill starts, but isn't shown until it stops.
+  live is_held_back = outing.ended is not none and game.stage is some(:drilling(_, _))
+  live shown = if @is_held_back { outing.dealt } else { outing.last_known(expeditions.ledger) }
+
   <p class="standing">
     <span>"Town {outing.town_number()} of {town_count}"</span>
-    <b>"Score {game.shown_score}"</b>
+    <b>"Score {@shown.score()}"</b>
   </p>
 }
 
@@ -43,7 +53,7 @@ pub view Forfeited(outing: Outing) {
     <h2>"Town {outing.town_number()} forfeited"</h2>
     <p>"It scores no points, and won't go in your notes."</p>
   </div>
-  <Shafts shown={game.standing else outing.latest()}/>
+  <Shafts shown={outing.last_known(expeditions.ledger)}/>
   <div class="controls">
     <OnwardWarning/>
     <Onward/>
@@ -53,7 +63,7 @@ pub view Forfeited(outing: Outing) {
 }
 
 pub view TakeBreak() {
-  if game.standing is some(now) and not now.is_finished() {
+  if @current is some(now) and not now.is_finished() {
     <button class="ghost" on.click={game.leave()}>"Take a break"</button>
   }
 }
@@ -70,7 +80,7 @@ pub view ForfeitWarning(now: Expedition) {
 // This goes with `Onward`. A verdict has it among its words, so that it can't push the button away
 // from the board.
 pub view OnwardWarning() {
-  if game.standing is some(now) {
+  if @current is some(now) {
     <ForfeitWarning now={now}/>
   } else {
     <p class="caution">"This expedition has ended in another tab."</p>
@@ -79,7 +89,7 @@ pub view OnwardWarning() {
 
 // The main button between towns. It follows what other tabs do, so it always says where it leads.
 pub view Onward() {
-  if game.standing is some(now) {
+  if @current is some(now) {
     <button class="primary" autofocus on.click={game.go_on(now)}>{onward_label(now)}</button>
   } else {
     <button class="primary" autofocus on.click={game.leave()}>"Back to the first screen"</button>

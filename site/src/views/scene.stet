@@ -1,5 +1,8 @@
 // What's on the board at each stage of a round.
+import ../clock
 import ../game
+import ../runaway
+import ../sheets
 import ../words
 import ./board { Board, Fuse }
 import ./example { Example }
@@ -18,7 +21,7 @@ pub view Scene() {
       // One arm draws both stages, so that the sheets aren't dealt again when the drill stops.
       some(:drilling(mark, _) | :finished(mark)) => <Stack
         mark={mark}
-        levels={game.stacked}
+        levels={sheets.stacked}
         shows_answer={game.is_finished}
       />
       none => <Example/>
@@ -33,7 +36,7 @@ view Glance(level: Int, is_lit: Bool) {
   <Board class="level-{level}" role="img" aria-label={@label}>
     if is_lit {
       <Plan floor={@floor}/>
-      if level + 1 < game.town.depth() and game.hen_runs[level].last() is some(hole) {
+      if level + 1 < game.town.depth() and runaway.runs[level].last() is some(hole) {
         <ellipse class="hole" rx="13" ry="10" transform={shapes.centered_on(hole)}/>
       }
     } else {
@@ -44,13 +47,13 @@ view Glance(level: Int, is_lit: Bool) {
     }
     view above() {
       <Runaway is_lit={is_lit}/>
-      <Fuse burnt={if is_lit { game.progress } else { 0.0 }}/>
+      <Fuse burnt={if is_lit { clock.progress } else { 0.0 }}/>
     }
   </Board>
 }
 
 view Runaway(is_lit: Bool) {
-  if game.hen_position is some(position) {
+  if runaway.position is some(position) {
     (x, y) = ((position.x + 0.5) * F64(cell_size), (position.y + 0.5) * F64(cell_size))
     <g class="runaway" transform="translate({x.to_fixed(0)} {y.to_fixed(0)})">
       <Hen pose={if is_lit { :running } else { :flying }} faces_left={position.faces_left}/>

@@ -3,6 +3,7 @@
 import ../game
 import ../rules/floor { Floor }
 import ../rules/grid { Cell }
+import ../sheets
 import ./board { Board }
 import ./plan { Plan }
 import ./shapes { board_size }
@@ -14,7 +15,7 @@ pub view Stack(levels: [Int], mark: Cell?, shows_answer: Bool) {
 
   <Board class="stack-of-{game.town.depth()}" role="img" aria-label={@label}>
     <rect class="light-table" width={board_size} height={board_size}/>
-    if game.lone_level is some(level) {
+    if sheets.lone_level is some(level) {
       <g class="alone level-{level}"><Plan floor={game.town.floors[level]}/></g>
     } else {
       for level in levels { <Sheet floor={game.town.floors[level]} level={level}/> }
