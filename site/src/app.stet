@@ -7,12 +7,13 @@ import ./expeditions
 import ./game
 import ./notebook
 import ./rules/journal { Journal }
-import ./rules/round { Round }
+import ./rules/round { Round, Stage }
 import ./settings
 import ./views/board { Hatching }
 import ./views/chase { Chase }
 import ./views/cutaway { Cutaway }
 import ./views/drilling { Drilling }
+import ./views/example { Example }
 import ./views/marking { Marking }
 import ./views/notes { Notes }
 import ./views/outing { Forfeited, Standing }
@@ -59,7 +60,7 @@ claim never uses Storage.set except [
 
 view Page() {
   // The notes would distract from a round, and would give its ending away.
-  live shows_notes = game.stage is none or game.is_finished
+  live shows_notes = game.screen is not :town(_) or game.is_finished
 
   <div class="page dark">
     <header>
@@ -73,13 +74,22 @@ view Page() {
       <sound.Switch/>
     </header>
     <Hatching/>
-    <main class.round={game.stage is not none}>
-      if game.summarized is some(finished) {
-        <Summary finished={finished}/>
-      } else if game.stage is none and game.outing is some(outing) {
-        <Forfeited outing={outing}/>
-      } else {
-        <Town/>
+    <main class.round={game.screen is :town(_)}>
+      match game.screen {
+        // One arm draws both, so that the cutaway's clouds and sails don't jump as a round starts.
+        :first | :town(_) => {
+          <Cutaway/>
+          if game.screen is :first {
+            <div class="scene"><Example/></div>
+            <Welcome/>
+          }
+          if game.stage is some(stage) {
+            <Scene stage={stage}/>
+            <Panel stage={stage}/>
+          }
+        }
+        :forfeit(outing) => <Forfeited outing={outing}/>
+        :summary(finished) => <Summary finished={finished}/>
       }
     </main>
     if @shows_notes { <Notes/> }
@@ -88,16 +98,11 @@ view Page() {
   </div>
 }
 
-view Town() {
-  <Cutaway/>
-  <Scene/>
-  match game.stage {
-    some(:falling(level) | :looking(level)) => <Chase
-      level={level}
-      is_lit={game.stage is some(:looking(_))}
-    />
-    some(:marking(mark)) => <Marking mark={mark}/>
-    some(:drilling(mark, _) | :finished(mark)) => <Drilling mark={mark}/>
-    none => <Welcome/>
+// The words and buttons beside a round's board.
+view Panel(stage: Stage) {
+  match stage {
+    :falling(level) | :looking(level) => <Chase level={level} is_lit={stage is :looking(_)}/>
+    :marking(mark) => <Marking mark={mark}/>
+    :drilling(mark, _) | :finished(mark) => <Drilling mark={mark}/>
   }
 }

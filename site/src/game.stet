@@ -1,8 +1,8 @@
-// The state of the game, and the moves that the player can make.
+// Which screen is up, and the moves that the player can make.
 import ./expeditions
 import ./notebook
 import ./rules/builder { Address, DealtNumber }
-import ./rules/expedition { Expedition, ending_of }
+import ./rules/expedition { Ending, Expedition, ending_of }
 import ./rules/grid { Cell }
 import ./rules/journal { Dig }
 import ./rules/outing { Outing }
@@ -11,19 +11,43 @@ import ./rules/shaft { outcome, rock_levels }
 import ./rules/town { Depth }
 import ./settings
 
-// These are none on the first screen.
-var visited: Address? = none
+pub type Screen =
+  // The example, beside her choices or a friend's invitation.
+  | first
+  // A round, from the dark before floor 1 to its verdict.
+  | town(Visit)
+  // She has given up a town of an expedition.
+  | forfeit(Outing)
+  // An expedition that's finished.
+  | summary(Expedition)
+
+pub data Visit { address: Address, pace: Pace, origin: Origin }
+
+// How she came to a town.
+pub type Origin =
+  | own_choice
+  // A link began this run of towns, so its floors are a friend's choice and not hers.
+  | link
+  | expedition(Outing)
+
+pub var screen = Screen.first
+
+// There's a round just while a town is up. It changes with every frame, so it's kept out of
+// `screen`, which the whole page reads.
 pub var round: Round? = none
-pub var outing: Outing? = none
-pub var summarized: Expedition? = none
 
-// Whether a link began this run of towns. If so, its floors are a friend's choice and not hers.
-var is_from_link = false
+pub live visit: Visit? = if @screen is :town(visit) { visit } else { none }
 
-pub live address = @visited else builder.example
+pub live outing: Outing? = match @screen {
+  :town(Visit { origin: :expedition(outing), .. }) | :forfeit(outing) => outing
+  else => none
+}
+
+// The town that's drawn. On the first screen that's the example.
+pub live address = @visit?.address else builder.example
 pub live town = builder.build(@address)
+
 pub live stage: Stage? = @round?.stage
-pub live pace: Pace? = @round?.pace
 pub live is_finished = @stage is some(:finished(_))
 pub live has_started_over = @round?.has_started_over else false
 
@@ -33,53 +57,59 @@ pub live may_start_over = @outing is none and expeditions.begun_town != @address
 // Until floor 1 is lit, a press on "Give up" may be a second tap on the button that began the town.
 pub live may_forfeit = @stage != :falling(0)
 
-// Where the shaft is, once the drill has started.
-pub live shaft: Cell? = if @stage is some(now) { now.drilled() } else { @town.true_patch[0] }
-
-// How many floors the drill has come to.
+// How many floors her drill has come to.
 pub live floors_reached = match @stage {
   some(:drilling(_, level)) => level + 1
-  some(:finished(_)) | none => @address.depth
+  some(:finished(_)) => @address.depth
   else => 0
 }
 
-pub fn follow_link(destination: Address, sent_pace: Pace) {
-  @is_from_link = true
-  start(destination, sent_pace)
+// Every change of screen is made here, so nothing of the last one is left behind.
+fn show(next: Screen) {
+  @screen = next
+  @round = if next is :town(visit) { Round(visit.address.depth, visit.pace) } else { none }
+
+  // On the first screen, the focus scrolls to the main button, which may be far from the top.
+  if next is not :first { scroll_to_top() }
 }
 
-// Starts a single town. If it's the one that an expedition has begun, that would be a second look.
-fn start(destination: Address, chosen_pace: Pace) {
-  if expeditions.ledger.latest is some(now) and now.begun == destination {
+// She may have scrolled down to reach a button, and would then miss the top of what it leads to.
+fn scroll_to_top() { Window.scroll("html", 0, 0) }
+
+pub fn leave() { show(:first) }
+
+pub fn follow_link(address: Address, pace: Pace) {
+  start_single(Visit { address, pace, origin: :link })
+}
+
+// Deals a single town, which begins a run from the first screen, or goes on with one from a
+// verdict.
+pub fn start_new(depth: Depth) {
+  drawn = Address { number: draw_number(), depth }
+  origin: Origin = if @visit?.origin is some(:link) { :link } else { :own_choice }
+  if origin is :own_choice { settings.set_depth(depth) }
+
+  // The town that she's leaving isn't in the notes if she has just erased them.
+  taken = [expeditions.begun_town, @visit?.address].filter_map(known => known)
+  dealt = notebook.journal.next_undug(drawn, besides: taken) else drawn
+  start_single(Visit { address: dealt, pace: @visit?.pace else settings.pace, origin })
+}
+
+// If it's the town that an expedition has begun, this is a second look, which forfeits it.
+fn start_single(visit: Visit) {
+  if expeditions.ledger.latest is some(now) and now.begun == visit.address {
     _ = expeditions.forfeit(now)
   }
 
-  go_down(destination, chosen_pace)
-}
-
-fn go_down(destination: Address, chosen_pace: Pace) {
-  @outing = none
-  @summarized = none
-  @visited = destination
-  @round = Round(destination.depth, chosen_pace)
-  Window.scroll("html", 0, 0)
+  show(:town(visit))
 }
 
 fn draw_number() -> DealtNumber { builder.first_dealt + Random.below(builder.dealt_count) }
 
-pub fn start_new(depth: Depth) {
-  drawn = Address { number: draw_number(), depth }
-  if not @is_from_link { settings.set_depth(depth) }
-
-  // The town that she's leaving isn't in the notes if she has just erased them.
-  taken = [expeditions.begun_town, @visited].filter_map(known => known)
-  start(notebook.journal.next_undug(drawn, besides: taken) else drawn, @pace else settings.pace)
-}
-
 // If another tab has one under way, she's taken to the first screen, which shows it.
-pub fn start_expedition(chosen_pace: Pace) {
-  if expeditions.start(chosen_pace, draw_number()) is some(started) {
-    enter(started)
+pub fn start_expedition(pace: Pace) {
+  if expeditions.start(pace, draw_number()) is some(started) {
+    show(screen_for(started))
   } else {
     leave()
   }
@@ -88,19 +118,20 @@ pub fn start_expedition(chosen_pace: Pace) {
 // If another tab has moved on from `seen`, the page only catches up, since the button that she
 // pressed didn't say what would happen.
 pub fn go_on(seen: Expedition) {
-  if seen.is_finished() { return enter(seen) }
-  if expeditions.go_on(seen, draw_number()) is some(now) { enter(now) }
+  if seen.is_finished() { return show(:summary(seen)) }
+  if expeditions.go_on(seen, draw_number()) is some(now) { show(screen_for(now)) }
 }
 
-fn enter(now: Expedition) {
-  if now.begun is some(destination) {
-    go_down(destination, now.pace)
-    @outing = Outing { dealt: now }
-  } else {
-    leave()
-    @summarized = now
-    Window.scroll("html", 0, 0)
-  }
+// An expedition that has just started or gone on has a town begun, unless it's finished.
+fn screen_for(now: Expedition) -> Screen {
+  begun = now.begun else return :summary(now)
+  :town(Visit { address: begun, pace: now.pace, origin: :expedition(Outing { dealt: now }) })
+}
+
+pub fn forfeit() {
+  if not @may_forfeit { return }
+  dealt = @outing?.dealt else return
+  show(:forfeit(Outing { dealt, ended: expeditions.forfeit(dealt) }))
 }
 
 pub fn pass_time(milliseconds: Size) {
@@ -116,7 +147,7 @@ pub fn start_over() {
 
   if @may_start_over and edit @round is some(current) {
     current.start_over()
-    Window.scroll("html", 0, 0)
+    scroll_to_top()
   }
 }
 
@@ -134,23 +165,12 @@ pub fn drill() {
   // The dig is written down at once, so that a reload can't take back a bad one.
   dig = Dig { address: @address, slipped_levels: rock_levels(@town, drilled) }
   notebook.record(dig, has_started_over: is_retry)
-  if is_retry { return }
-  dealt = @outing?.dealt else return
-  @outing = Outing { dealt, ended: expeditions.record(dealt, ending_of(outcome(@town, drilled))) }
+  if not is_retry { score(ending_of(outcome(@town, drilled))) }
 }
 
-pub fn forfeit() {
-  if not @may_forfeit { return }
+// A single town has no score.
+fn score(ending: Ending) {
   dealt = @outing?.dealt else return
-  leave()
-  @outing = Outing { dealt, ended: expeditions.forfeit(dealt) }
-  Window.scroll("html", 0, 0)
-}
-
-pub fn leave() {
-  @round = none
-  @visited = none
-  @outing = none
-  @summarized = none
-  @is_from_link = false
+  scored = Outing { dealt, ended: expeditions.record(dealt, ending) }
+  if edit @screen is :town(visit) { visit.origin = :expedition(scored) }
 }

@@ -4,6 +4,7 @@ import ../game
 import ../rules/grid { Cell }
 import ../rules/shaft
 import ../runaway
+import ./example
 import ./hen { Hen }
 import ./section { ground }
 import ./strata { Bedrock, Countryside, Cut, HouseFronts, Stratum }
@@ -11,12 +12,18 @@ import ./strata { Bedrock, Countryside, Cut, HouseFronts, Stratum }
 pub view Cutaway() {
   live depth = game.town.depth()
 
+  // The first screen has its example already drilled to the bottom. A round has no shaft until the
+  // drill starts.
+  live is_example = game.screen is :first
+  live shaft_cell: Cell? = if @is_example { example.mark } else { game.stage?.drilled() }
+  live floors_cut = if @is_example { @depth } else { game.floors_reached }
+
   // The board and the words beside it say all of this too.
   <svg class="cutaway" viewBox="0 0 {section.width} {section.height}" aria-hidden="true">
     <Bedrock depth={@depth}/>
     for level in reverse 0..@depth {
       <Stratum level={level} depth={@depth}>
-        if game.shaft is some(cell) and level < game.floors_reached {
+        if @shaft_cell is some(cell) and level < @floors_cut {
           <Cut floor={game.town.floors[level]} row={cell.row}/>
         } else {
           <HouseFronts level={level} is_lit={runaway.level == level}/>
@@ -30,7 +37,7 @@ pub view Cutaway() {
         <WaitingHen/>
         if mark is some(cell) { <Rig cell={cell}/> }
       }
-      else => if game.shaft is some(cell) { <Shaft cell={cell}/> }
+      else => if @shaft_cell is some(cell) { <Shaft cell={cell} floors_cut={@floors_cut}/> }
     }
   </svg>
 }
@@ -67,13 +74,13 @@ view Rig(cell: Cell) {
   </g>
 }
 
-view Shaft(cell: Cell) {
+view Shaft(cell: Cell, floors_cut: Int) {
   live x = section.column_middle(cell.column)
   live length = drilled_length()
   live is_drilling = game.stage is some(:drilling(_, _))
   live is_clear = shaft.outcome(game.town, cell) == :clear
 
-  if game.floors_reached < game.town.depth() { <WaitingHen/> }
+  if floors_cut < game.town.depth() { <WaitingHen/> }
   <g class="shaft" class.airy={@is_clear and not @is_drilling} transform="translate({@x} {ground})">
     <rect class="bore" x="-5" y="-3" width="10" height={@length + 3}/>
     <path class="cable" d="M0-46V{@length}"/>

@@ -6,6 +6,9 @@ import ./plan { Plan }
 import ./stack { Stack }
 import ./surface { Mark }
 
+// Where the example's shaft is dug.
+pub live mark = game.town.true_patch[0]
+
 pub view Example() {
   <div class="example">
     for level, floor in game.town.floors key level {
@@ -13,14 +16,14 @@ pub view Example() {
         <Board class="level-{level}" role="img" aria-label={words.describe_plan(floor)}>
           <Plan floor={floor}/>
           view above() {
-            if game.shaft is some(cell) { <Mark cell={cell}/> }
+            <Mark cell={@mark}/>
           }
         </Board>
         <figcaption>"Floor {level + 1}"</figcaption>
       </figure>
     }
     <figure>
-      <Stack levels={[0, 1, 2]} mark={game.shaft} shows_answer={true}/>
+      <Stack levels={[0, 1, 2]} mark={@mark} shows_answer={true}/>
       <figcaption>"Open on all three"</figcaption>
     </figure>
   </div>

@@ -1,30 +1,29 @@
 // What's on the board at each stage of a round.
 import ../clock
 import ../game
+import ../rules/round { Stage }
 import ../runaway
 import ../sheets
 import ../words
 import ./board { Board, Fuse }
-import ./example { Example }
 import ./hen { Hen }
 import ./plan { Plan, Rock }
 import ./shapes { board_size, cell_size }
 import ./stack { Stack }
 import ./surface { Surface }
 
-pub view Scene() {
+pub view Scene(stage: Stage) {
   <div class="scene">
-    match game.stage {
-      some(:falling(level)) => <Glance level={level} is_lit={false}/>
-      some(:looking(level)) => <Glance level={level} is_lit={true}/>
-      some(:marking(mark)) => <Surface mark={mark}/>
+    match stage {
+      :falling(level) => <Glance level={level} is_lit={false}/>
+      :looking(level) => <Glance level={level} is_lit={true}/>
+      :marking(mark) => <Surface mark={mark}/>
       // One arm draws both stages, so that the sheets aren't dealt again when the drill stops.
-      some(:drilling(mark, _) | :finished(mark)) => <Stack
+      :drilling(mark, _) | :finished(mark) => <Stack
         mark={mark}
         levels={sheets.stacked}
         shows_answer={game.is_finished}
       />
-      none => <Example/>
     }
   </div>
 }

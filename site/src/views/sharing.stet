@@ -13,7 +13,7 @@ pub live received = Link.read(router.query("town"), router.query("floors"), rout
 
 // The link leaves the address as any town starts, so that a reload doesn't bring its warning back.
 task forget_damaged_link {
-  run while @received == :damaged and game.stage is not none
+  run while @received == :damaged and game.screen is :town(_)
 
   forget_link()
 }
@@ -79,7 +79,8 @@ pub view ShareButton() {
 }
 
 fn copy_link() -> Notice {
-  invitation = Invitation { address: game.address, pace: game.pace else panic("there's no round") }
+  visit = game.visit else panic("no town is up")
+  invitation = Invitation { address: visit.address, pace: visit.pace }
   link = window.location.origin + window.location.pathname + invitation.query()
   if await Copier.put(link) is :copied {
     text = "A link to town {invitation.address.number} is on your clipboard."
