@@ -1,8 +1,8 @@
 import random
 import test_tabs { BoundingBox, BrowserTab, css, wait }
 import ./playing {
-  begun_town, dig, enter_town, find_true_patch, forfeit_town, heading, mark, open_after, open_game,
-  press_main_button, read_plans, reload, set_out,
+  abandon_expedition, begun_town, dig, dig_at, enter_town, find_true_patch, forfeit_town, heading,
+  mark, open_after, open_game, press_main_button, read_plans, reload, set_out,
 }
 import ./rules/builder { Address }
 import ./rules/expedition { Ending }
@@ -182,12 +182,7 @@ test "in a window of any shape, a verdict's warnings are in sight with the board
   tab = set_out()
   answer = find_true_patch(tab)
   other = open_game()
-  if each(true, false) {
-    other.click("Continue the expedition")
-  } else {
-    other.click("Abandon the expedition")
-    other.click("Abandon")
-  }
+  if each(true, false) { other.click("Continue the expedition") } else { abandon_expedition(other) }
 
   other.close()
   dig(tab, answer)
@@ -321,8 +316,7 @@ test "whichever button was pressed after the last town, nothing covers the next 
   tab = enter_town(Address { number: 4821, depth: 3 })
   tab.resize(667, 331)
   tab.set_storage_full(each(false, true))
-  _ = read_plans(tab)
-  dig(tab, at("A1"))
+  dig_at(tab, "A1")
 
   for nth, _ in tab.texts(css("button")) {
     tab.click(tab.texts(css("button"))[nth])
@@ -331,8 +325,7 @@ test "whichever button was pressed after the last town, nothing covers the next 
     wait(1300ms)
     expect tab.count(css(".plan")) == 1
     expect_uncovered(tab)
-    _ = read_plans(tab)
-    dig(tab, at("A1"))
+    dig_at(tab, "A1")
   }
 }
 

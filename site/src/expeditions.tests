@@ -1,26 +1,15 @@
 // An expedition in several tabs at once, and in a browser that won't save.
-import test_tabs { BrowserTab, css }
+import test_tabs { css }
 import ./playing {
-  begun_town, bests, clear_town, dig, find_true_patch, forfeit_town, heading, noted_digs, open_game,
-  open_only_on, press_for_town, press_main_button, read_plans, reload, set_out, standing,
+  abandon_expedition, begun_town, bests, clear_town, dig, find_true_patch, forfeit_town,
+  forfeit_towns, heading, noted_digs, open_game, open_only_on, press_for_town, press_main_button,
+  read_plans, reload, set_out, standing,
 }
 
 with test_tabs
 
 const unscored = "This dig didn't score, since the town was forfeited or abandoned in another tab."
 const unsaved = "Your expedition couldn't be saved on this device."
-
-fn abandon_in(tab: BrowserTab) {
-  tab.click("Abandon the expedition")
-  tab.click("Abandon")
-}
-
-fn give_up(tab: BrowserTab, count: Int) {
-  for _ in 0..count {
-    forfeit_town(tab)
-    press_main_button(tab)
-  }
-}
 
 test "opening a second tab changes nothing, but continuing there forfeits the first one's town" {
   first = set_out()
@@ -48,7 +37,7 @@ test "a dig in an abandoned town is noted, and doesn't score in the next expedit
   first = set_out()
   answer = find_true_patch(first)
   second = open_game()
-  abandon_in(second)
+  abandon_expedition(second)
   if each(false, true) { second.click("Start an expedition") }
   stored = second.stored(:local, "expeditions")
 
@@ -82,7 +71,7 @@ test "a tab that has missed a change catches up, and overwrites nothing" {
   reload(tab)
   button = each("Start an expedition", "Continue the expedition")
   if button == "Start an expedition" {
-    abandon_in(tab)
+    abandon_expedition(tab)
   } else {
     tab.click(button)
     reload(tab)
@@ -97,7 +86,7 @@ test "a tab that has missed a change catches up, and overwrites nothing" {
 test "a yes to abandoning one expedition doesn't abandon the next" {
   (first, second) = (set_out(), open_game())
   second.click("Abandon the expedition")
-  give_up(first, 8)
+  forfeit_towns(first, 8)
   first.click("Start another expedition")
   second.click("Abandon")
   clear_town(first)
@@ -106,7 +95,7 @@ test "a yes to abandoning one expedition doesn't abandon the next" {
 
 test "a summary is still there once another tab has started afresh, and can't replace that one" {
   first = set_out()
-  give_up(first, 7)
+  forfeit_towns(first, 7)
   clear_town(first)
   second = set_out()
   first.click("See the summary")
@@ -159,7 +148,7 @@ test "if the browser won't save, a whole expedition goes on in its tab, with a w
   forfeit_town(tab)
   expect tab.is_visible(unsaved) and standing(tab) == "Town 2 of 8, Score 30"
   press_main_button(tab)
-  give_up(tab, 6)
+  forfeit_towns(tab, 6)
   expect tab.is_visible(unsaved) and tab.texts(css(".total b")) == ["30"]
   tab.click("Back to the first screen")
   expect bests(tab) == [0, 30, 0]

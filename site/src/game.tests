@@ -1,23 +1,19 @@
 // What's kept, and what's left behind, as one screen takes another's place.
 import test_tabs { BrowserTab, css }
 import ./playing {
-  bests, cell_under, clear_town, dig, enter_town, filled_cells, forfeit_town, heading, open_game,
-  press_main_button, read_plans, set_out, shafts, standing,
+  abandon_expedition, bests, cell_under, choices, clear_town, dig_at, enter_town, filled_cells,
+  forfeit_town, forfeit_towns, heading, open_game, press_main_button, set_out, shafts, standing,
+  underway,
 }
 import ./rules/builder { Address }
 import ./rules/sketch { at, names }
 
 with test_tabs
 
-fn underway(tab: BrowserTab) -> Text { tab.texts(css(".progress > *")).join(", ") }
-
-fn choices(tab: BrowserTab) -> List<Text> { tab.texts(css(".choice [aria-pressed=true]")) }
-
 test "neither a link's run of towns nor an expedition lingers in the run that she begins next" {
   tab = open_game("/?town=4540&floors=3&pace=sprint")
   tab.click("Follow the hen")
-  _ = read_plans(tab)
-  dig(tab, at("K8"))
+  dig_at(tab, "K8")
   expect heading(tab) == "Fresh air!"
   tab.click("Change the floors or the glance")
 
@@ -41,8 +37,7 @@ test "a forfeit stays up when another tab abandons its expedition, and leads to 
   expect first.is_visible("Take a break")
 
   second = open_game()
-  second.click("Abandon the expedition")
-  second.click("Abandon")
+  abandon_expedition(second)
   expect heading(first) == "Town 2 forfeited" and shafts(first).size == 2
   expect standing(first) == "Town 2 of 8, Score 30"
   expect first.is_visible("This expedition has ended in another tab.")
@@ -56,11 +51,7 @@ test "a summary, and the expedition that's started from it, keep their glance an
   tab.click("Start an expedition")
   clear_town(tab)
   press_main_button(tab)
-  for _ in 0..7 {
-    forfeit_town(tab)
-    press_main_button(tab)
-  }
-
+  forfeit_towns(tab, 7)
   tab.click("Back to the first screen")
   tab.click("10 s")
   tab.click("See your last expedition")
@@ -85,8 +76,7 @@ fn expect_example(tab: BrowserTab) {
 test "the example is as on a first visit, whatever she did with the last town's sheets" {
   expect_example(open_game())
   tab = enter_town(Address { number: 4321, depth: 7 })
-  _ = read_plans(tab)
-  dig(tab, at("F6"))
+  dig_at(tab, "F6")
   tab.click("Show floor 2 alone")
   tab.click("Change the floors or the glance")
   expect_example(tab)

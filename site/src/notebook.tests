@@ -2,27 +2,16 @@
 import random
 import test_tabs { BrowserTab, css }
 import ./playing {
-  begun_town, clear_town, dig, enter_town, follow_link, heading, link_to, note_all_but, noted_digs,
-  open_game, read_plans, reload, visit,
+  begun_town, clear_town, dig, dig_at, enter_town, erase_notes, figures, follow_link, heading,
+  link_to, noted_digs, open_game, read_plans, reload, save_journal, small_town, visit,
 }
 import ./rules/builder { Address }
-import ./rules/sketch { at }
+import ./rules/sketch { journal_of_all_but }
 
 with test_tabs
 
-const small_town = Address { number: 4540, depth: 3 }
 const dug_before = "You've dug there before, so it won't go in your notes."
 const is_example = "That's the example on this page, so it won't go in your notes."
-
-fn dig_at(tab: BrowserTab, square: Str) {
-  _ = read_plans(tab)
-  dig(tab, at(square))
-}
-
-fn erase_notes(tab: BrowserTab) {
-  tab.click("Erase these notes")
-  tab.click("Erase")
-}
 
 test "a town that she started over and drilled counts as dug, until the notes are erased" {
   tab = enter_town(small_town)
@@ -49,7 +38,7 @@ test "a town that she started over and drilled counts as dug, until the notes ar
 test "a town that she started over and drilled isn't dealt while another is left" {
   set_time_limit(2m)
   (tab, left) = (open_game(), Address { number: 4541, depth: 3 })
-  note_all_but(tab, [small_town, left])
+  save_journal(tab, journal_of_all_but([small_town, left]))
   follow_link(tab, link_to(small_town))
   tab.click("Start over")
   dig_at(tab, "J7")
@@ -135,7 +124,7 @@ test "notes that were saved with nothing but their digs still load, and are kept
   tab.click("Start over")
   dig_at(tab, "K8")
   reload(tab)
-  expect tab.texts(css(".part .figure")) == ["1 of 1 slipped", "0 of 1 slipped", "0 of 1 slipped"]
+  expect figures(tab) == ["1 of 1 slipped", "0 of 1 slipped", "0 of 1 slipped"]
 }
 
 test "a saved town that counts as dug but isn't noted shows on its link, and not in the notes" {

@@ -6,6 +6,10 @@ import ./rules/expedition { Ending }
 import ./rules/grid { Cell }
 import ./rules/journal { Dig, Journal }
 import ./rules/ledger { Ledger }
+import ./rules/sketch { at, journal_of_all_but }
+
+// Its true patch is K8, L8, K9 and L9.
+pub const small_town = Address { number: 4540, depth: 3 }
 
 // A low frame rate keeps long games quick to test.
 pub fn open_game(address: Str = "/") -> BrowserTab {
@@ -80,6 +84,13 @@ pub fn read_plans(tab: BrowserTab) -> List<List<Cell>> {
   plans
 }
 
+// Opens the game, and goes down a town that's dealt and back up. Gives the tab and the plans.
+pub fn after_the_chase() -> (BrowserTab, List<List<Cell>>) {
+  tab = open_game()
+  tab.click("Follow the hen")
+  (tab, read_plans(tab))
+}
+
 pub fn mark(tab: BrowserTab, cell: Cell) { tab.click(css("[data-cell={cell.name()}]")) }
 
 // The cell on which a mark or a landmark is centered, by a transform such as "translate(60 100)".
@@ -103,6 +114,12 @@ pub fn dig(tab: BrowserTab, cell: Cell) {
   wait(10s)
 }
 
+// Follows the hen down, climbs back up, and digs at a square such as "K8".
+pub fn dig_at(tab: BrowserTab, square: Str) {
+  _ = read_plans(tab)
+  dig(tab, at(square))
+}
+
 pub fn set_out() -> BrowserTab {
   tab = open_game()
   tab.click("Start an expedition")
@@ -114,6 +131,33 @@ pub fn forfeit_town(tab: BrowserTab) {
   wait(1300ms)
   tab.click("Give up")
 }
+
+// Gives up this many towns, and goes on from each.
+pub fn forfeit_towns(tab: BrowserTab, count: Int) {
+  for _ in 0..count {
+    forfeit_town(tab)
+    press_main_button(tab)
+  }
+}
+
+pub fn abandon_expedition(tab: BrowserTab) {
+  tab.click("Abandon the expedition")
+  tab.click("Abandon")
+}
+
+pub fn erase_notes(tab: BrowserTab) {
+  tab.click("Erase these notes")
+  tab.click("Erase")
+}
+
+// The floors and the glance that are chosen on the first screen, as in ["3", "6 s"].
+pub fn choices(tab: BrowserTab) -> List<Text> { tab.texts(css(".choice [aria-pressed=true]")) }
+
+// What the notes say of early, middle and late floors, as in "1 of 3 slipped".
+pub fn figures(tab: BrowserTab) -> List<Text> { tab.texts(css(".part .figure")) }
+
+// What the first screen says of the expedition that's under way.
+pub fn underway(tab: BrowserTab) -> Text { tab.texts(css(".progress > *")).join(", ") }
 
 // The town and the score in the header, as in "Town 2 of 8, Score 30".
 pub fn standing(tab: BrowserTab) -> Text { tab.texts(css(".standing > *")).join(", ") }
@@ -147,21 +191,14 @@ pub fn begun_town(tab: BrowserTab) -> Address {
   ledger.latest?.begun else panic("no town is begun")
 }
 
-// Saves notes that hold every town of one depth that can be dealt, but for these.
-pub fn note_all_but(tab: BrowserTab, left: [Address]) {
-  digs = List.filled_by(9000, i => Dig {
-    address: Address { number: 1000 + i, depth: left[0].depth },
-    slipped_levels: [],
-  })
-
-  others = Journal { digs: digs.filter(dug => not left.has(dug.address)) }
-  tab.store(:local, "journal", json.encode(others))
+pub fn save_journal(tab: BrowserTab, journal: Journal) {
+  tab.store(:local, "journal", json.encode(journal))
 }
 
 // Presses a button while the notes hold every other town of this depth, so that this one is dealt.
 pub fn press_for_town(tab: BrowserTab, button: Str, wanted: Address) {
   notes = tab.stored(:local, "journal")
-  note_all_but(tab, [wanted])
+  save_journal(tab, journal_of_all_but([wanted]))
   tab.click(button)
   tab.store(:local, "journal", notes)
 }

@@ -1,5 +1,4 @@
-import ./journal { Dig }
-import ./sketch { journal_of }
+import ./sketch { journal_of, journal_of_all_but }
 
 // The same number is drawn for every town.
 fn played(endings: [Ending], journal: Journal) -> Expedition {
@@ -52,12 +51,7 @@ test "a town in her notes isn't dealt" {
 
 test "the last town that's left is dealt, and after it the dug ones, once each" {
   set_time_limit(2m)
-  digs = List.filled_by(9000, i => Dig {
-    address: Address { number: 1000 + i, depth: 3 },
-    slipped_levels: [],
-  })
-
-  journal = Journal { digs: digs.filter(dig => dig.address.number != 9999) }
+  journal = journal_of_all_but([Address { number: 9999, depth: 3 }])
   expect numbers(played(List.filled(3, Ending.forfeited), journal)) == [9999, 1000, 1001]
 }
 

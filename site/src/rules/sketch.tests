@@ -50,3 +50,13 @@ pub fn journal_of(digs: [(Depth, List<Int>)]) -> Journal {
 pub fn alike(count: Size, depth: Depth, slipped_levels: [Int]) -> List<(Depth, List<Int>)> {
   List.filled(count, (depth, slipped_levels))
 }
+
+// A clear dig in every town of one depth that can be dealt, but for these.
+pub fn journal_of_all_but(left: [Address]) -> Journal {
+  digs = List.filled_by(9000, i => Dig {
+    address: Address { number: 1000 + i, depth: left[0].depth },
+    slipped_levels: [],
+  })
+
+  Journal { digs: digs.filter(dug => not left.has(dug.address)) }
+}

@@ -1,7 +1,7 @@
 import test_tabs { css, wait }
 import ../playing {
-  attribute, cell_under, dig, enter_town, filled_cells, heading, is_outline_of, open_game,
-  read_plans,
+  after_the_chase, attribute, cell_under, dig, enter_town, filled_cells, heading, is_outline_of,
+  open_game,
 }
 import ../rules/builder { Address }
 import ../rules/patch { patches }
@@ -30,9 +30,7 @@ test "the fuse is half gone halfway through a glance" {
 }
 
 test "the plans that are drawn have exactly one patch in common" {
-  tab = open_game()
-  tab.click("Follow the hen")
-  plans = read_plans(tab)
+  (tab, plans) = after_the_chase()
   expect plans.size == 3
   expect patches(plans[0].filter(cell => plans.all(plan => plan.has(cell)))).size == 1
 }

@@ -1,7 +1,7 @@
 import test_tabs { BrowserTab, css, wait }
 import ../playing {
-  attribute, cell_under, dig, enter_town, filled_cells, heading, is_outline_of, mark, open_game,
-  open_only_on, read_plans,
+  after_the_chase, attribute, cell_under, dig, dig_at, enter_town, filled_cells, heading,
+  is_outline_of, mark, open_game, open_only_on, read_plans, small_town,
 }
 import ../rules/builder { Address }
 import ../rules/grid { Cell }
@@ -10,19 +10,6 @@ import ../rules/sketch { at, names }
 import ../rules/town { Depth }
 
 with test_tabs
-
-fn after_the_chase() -> (BrowserTab, List<List<Cell>>) {
-  tab = open_game()
-  tab.click("Follow the hen")
-  (tab, read_plans(tab))
-}
-
-fn after_a_dig(address: Address, square: Str) -> BrowserTab {
-  tab = enter_town(address)
-  _ = read_plans(tab)
-  dig(tab, at(square))
-  tab
-}
 
 fn false_patches_without(plans: [List<Cell>], forgotten: Int) -> List<List<Cell>> {
   kept = plans[..forgotten] + plans[forgotten + 1..]
@@ -122,14 +109,10 @@ test "sheets can't be lifted while drilling, and lifted ones are back for the ne
 test "a shaft just beside the true patch is close, and the log says what it met" {
   tab = open_game("/?town=706&floors=3&pace=trot")
   tab.click("Follow the hen")
-  _ = read_plans(tab)
-  dig(tab, at("G8"))
+  dig_at(tab, "G8")
   expect heading(tab) == "So close" and tab.has_text(css(".story"), "Only floor 3 was solid")
   expect tab.texts(css(".finding")) == ["the bakery", "a street", "solid rock"]
 }
-
-// Its true patch is K8, L8, K9 and L9.
-const long_street_town = Address { number: 4540, depth: 3 }
 
 test "a shaft that one floor stopped is only close if it touches the true patch" {
   (square, expected) = each(
@@ -139,7 +122,8 @@ test "a shaft that one floor stopped is only close if it touches the true patch"
     ("J10", "So close"),
   )
 
-  tab = after_a_dig(long_street_town, square)
+  tab = enter_town(small_town)
+  dig_at(tab, square)
   expect heading(tab) == expected
   expect tab.texts(css(".story p"))
     == ["Only floor 2 was solid there, and the rest were open. The true patch is lit in gold."]
@@ -153,14 +137,16 @@ test "touching the true patch doesn't make a false patch or solid rock close" {
     ("K7", "Solid rock", "The shaft met rock on floors 1 and 3."),
   )
 
-  tab = after_a_dig(long_street_town, square)
+  tab = enter_town(small_town)
+  dig_at(tab, square)
   expect heading(tab) == expected and tab.has_text(css(".story p"), sentence)
 }
 
 fn hint(tab: BrowserTab) -> Text { tab.texts(css(".hint")).join("|") }
 
 test "one sheet is said to be alone, and two have their false patches counted" {
-  tab = after_a_dig(long_street_town, "A12")
+  tab = enter_town(small_town)
+  dig_at(tab, "A12")
   tab.click("Stack floor 1")
   expect hint(tab) == "That leaves 2 false patches, in red."
   tab.click("Stack floor 2")
@@ -168,7 +154,8 @@ test "one sheet is said to be alone, and two have their false patches counted" {
 }
 
 test "several sheets with no false patch are said to join the true one" {
-  tab = after_a_dig(Address { number: 8601, depth: 4 }, "A1")
+  tab = enter_town(Address { number: 8601, depth: 4 })
+  dig_at(tab, "A1")
   tab.click("Stack floor 1")
   tab.click("Stack floor 2")
   expect filled_cells(tab, ".false-patches .fill").is_empty()
@@ -182,7 +169,8 @@ fn ticked_floors(tab: BrowserTab) -> List<Int> {
 }
 
 test "a row's button leaves its floor alone, and then ticks them all" {
-  tab = after_a_dig(Address { number: 4321, depth: 7 }, "F6")
+  tab = enter_town(Address { number: 4321, depth: 7 })
+  dig_at(tab, "F6")
   tab.click("Show floor 4 alone")
   expect ticked_floors(tab) == [4] and hint(tab) == "That's floor 4 alone."
   expect tab.count(css(".level-3 .plan")) == 1 and tab.count(css(".tracing")) == 0

@@ -1,15 +1,8 @@
-import test_tabs { BrowserTab, css, wait }
-import ../playing { cell_under, heading, mark, open_game, read_plans }
+import test_tabs { css, wait }
+import ../playing { after_the_chase, cell_under, heading, mark, open_game }
 import ../rules/sketch { at }
 
 with test_tabs
-
-fn back_on_the_surface() -> BrowserTab {
-  tab = open_game()
-  tab.click("Follow the hen")
-  _ = read_plans(tab)
-  tab
-}
 
 test "the surface has the plans' landmarks but no plan, and waits for a mark" {
   tab = open_game()
@@ -24,7 +17,7 @@ test "the surface has the plans' landmarks but no plan, and waits for a mark" {
 }
 
 test "a second click moves the mark" {
-  tab = back_on_the_surface()
+  (tab, _) = after_the_chase()
   mark(tab, at("A3"))
   mark(tab, at("J7"))
   expect tab.is_visible("Your mark is at J7.") and cell_under(tab, ".mark") == at("J7")
@@ -32,7 +25,7 @@ test "a second click moves the mark" {
 }
 
 test "the arrow keys start in the middle, and stop at the edge" {
-  tab = back_on_the_surface()
+  (tab, _) = after_the_chase()
   tab.press("up")
   expect tab.is_visible("Your mark is at G7.")
   for key in ["up", "up", "left", "down"] { tab.press(key) }
@@ -42,7 +35,7 @@ test "the arrow keys start in the middle, and stop at the edge" {
 }
 
 test "a landmark can't be drilled" {
-  tab = back_on_the_surface()
+  (tab, _) = after_the_chase()
   well = cell_under(tab, ".landmark-well")
   mark(tab, well)
   expect tab.is_visible("At {well.name()}, the well is in the way.")

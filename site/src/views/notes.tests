@@ -1,9 +1,9 @@
-import json
 import test_tabs { BrowserTab, css, role, wait }
-import ../playing { attribute, dig, mark, open_game, open_only_on, read_plans }
+import ../playing {
+  attribute, dig, erase_notes, figures, mark, open_game, open_only_on, read_plans, save_journal,
+}
 import ../rules/builder { Address }
-import ../rules/journal { Dig, Journal }
-import ../rules/sketch { alike, journal_of }
+import ../rules/sketch { alike, journal_of, journal_of_all_but }
 import ../rules/town { Depth }
 
 with test_tabs
@@ -15,8 +15,6 @@ fn play(tab: BrowserTab, depth: Int, open_levels: [Int]) {
   dig(tab, open_only_on(read_plans(tab), open_levels)[0])
   tab.click("Change the floors or the glance")
 }
-
-fn figures(tab: BrowserTab) -> List<Text> { tab.texts(css(".part .figure")) }
 
 test "the notes add up the floors that slipped, name the weakest part, and outlast a reload" {
   tab = open_game()
@@ -46,7 +44,7 @@ test "the notes add up the floors that slipped, name the weakest part, and outla
 // Each pair is a town's depth and the levels that slipped in it.
 fn open_with_digs(digs: [(Depth, List<Int>)]) -> BrowserTab {
   tab = open_game()
-  tab.store(:local, "journal", json.encode(journal_of(digs)))
+  save_journal(tab, journal_of(digs))
   tab
 }
 
@@ -146,8 +144,7 @@ test "the notes are only erased once the player agrees" {
   tab.click("Erase these notes")
   tab.press("escape")
   expect figures(tab).size == 3
-  tab.click("Erase these notes")
-  tab.click("Erase")
+  erase_notes(tab)
   tab.reload()
   expect figures(tab).is_empty()
 }
@@ -166,17 +163,8 @@ test "the link in the header brings the notes into sight, and leaves the stack a
 
 test "a player who has dug all the towns but one is dealt that one" {
   set_time_limit(2m)
-  left = Address { number: 5000, depth: 3 }
-  digs = List.filled_by(9000, i => Dig {
-    address: Address { number: 1000 + i, depth: 3 },
-    slipped_levels: [],
-  })
-
-  tab = open_game()
-  tab.store(:local, "journal", json.encode(Journal {
-    digs: digs.filter(dug => dug.address != left),
-  }))
-
+  (tab, left) = (open_game(), Address { number: 5000, depth: 3 })
+  save_journal(tab, journal_of_all_but([left]))
   tab.click("Follow the hen")
   expect read_plans(tab) == builder.build(left).floors.map(floor => floor.open_cells())
 }

@@ -1,14 +1,12 @@
 import test_tabs { BrowserTab, css, wait }
 import ../playing {
-  bests, clear_town, dig, find_true_patch, forfeit_town, heading, mark, noted_digs, open_after,
-  open_game, open_only_on, press_main_button, read_plans, reload, set_out, shafts, standing,
+  abandon_expedition, bests, choices, clear_town, dig, dig_at, erase_notes, find_true_patch,
+  forfeit_town, heading, mark, noted_digs, open_after, open_game, open_only_on, press_main_button,
+  read_plans, reload, set_out, shafts, standing, underway,
 }
 import ../rules/expedition { Ending }
-import ../rules/sketch { at }
 
 with test_tabs
-
-fn progress(tab: BrowserTab) -> Text { tab.texts(css(".progress > *")).join(", ") }
 
 test "a reload forfeits a town that's undrilled, and can't take back one that's drilled" {
   tab = set_out()
@@ -50,14 +48,12 @@ test "single towns, links and erasing the notes leave an expedition as it was" {
   dig(tab, open_only_on(read_plans(tab), [0])[0])
   tab.visit("/?town=4540&floors=3&pace=trot")
   tab.click("Follow the hen")
-  _ = read_plans(tab)
-  dig(tab, at("K8"))
+  dig_at(tab, "K8")
   expect heading(tab) == "Fresh air!"
-  tab.click("Erase these notes")
-  tab.click("Erase")
+  erase_notes(tab)
   tab.click("Change the floors or the glance")
   expect tab.stored(:local, "expeditions") == saved and noted_digs(tab) == []
-  expect progress(tab) == "Town 2 of 8, Score 30, 4 floors at a glance of 3 s"
+  expect underway(tab) == "Town 2 of 8, Score 30, 4 floors at a glance of 3 s"
 
   tab.click("Continue the expedition")
   expect standing(tab) == "Town 2 of 8, Score 30"
@@ -65,7 +61,7 @@ test "single towns, links and erasing the notes leave an expedition as it was" {
   expect heading(tab) == "Floor 1 of 4"
   wait(600ms)
   expect heading(tab) == "Floor 2 of 4"
-  expect open_game().texts(css(".choice [aria-pressed=true]")) == ["7", "10 s"]
+  expect choices(open_game()) == ["7", "10 s"]
 }
 
 fn marking_the_eighth() -> BrowserTab {
@@ -88,8 +84,7 @@ test "continuing after a reload in the eighth town finishes the expedition" {
   expect tab.texts(css(".total b")) == ["390"] and tab.is_visible("New best!")
   expect shafts(tab).last() == "Town 8, 7 floors: Forfeited, 0 points"
 
-  tab.click("Erase these notes")
-  tab.click("Erase")
+  erase_notes(tab)
   reload(tab)
   expect bests(tab) == [0, 390, 0]
 }
@@ -102,10 +97,9 @@ test "abandoning asks first, and leaves the best and the notes" {
   tab.click("Abandon the expedition")
   tab.click("Cancel")
   expect tab.stored(:local, "expeditions") == saved
-  expect progress(tab) == "Town 8 of 8, Score 390, 7 floors at a glance of 6 s"
+  expect underway(tab) == "Town 8 of 8, Score 390, 7 floors at a glance of 6 s"
 
-  tab.click("Abandon the expedition")
-  tab.click("Abandon")
+  abandon_expedition(tab)
   reload(tab)
   expect bests(tab) == [0, 0, 0] and noted_digs(tab).size == 7
   expect tab.is_visible("Start an expedition") and not tab.is_visible("See your last expedition")
@@ -158,8 +152,7 @@ test "the hen has the main button on a link's screen, and once an expedition is 
   tab = open_after([:clear])
   expect is_main_button(open_game("/?town=4540&floors=3&pace=trot"), "Follow the hen")
   expect is_main_button(tab, "Continue the expedition")
-  tab.click("Abandon the expedition")
-  tab.click("Abandon")
+  abandon_expedition(tab)
   expect is_main_button(tab, "Follow the hen")
 }
 

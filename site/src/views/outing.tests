@@ -110,14 +110,14 @@ test "every town is at the glance that it started with, and her choices stay as 
   tab.click("3 s")
   tab.click("Start an expedition")
   open_game().click("10 s")
-  choices = tab.stored(:local, "settings")
+  chosen = tab.stored(:local, "settings")
   expect heading(tab) == "Floor 1 of 3"
   clear_town(tab)
   press_main_button(tab)
   wait(3800ms)
   expect heading(tab) == "Floor 1 of 4"
   wait(600ms)
-  expect heading(tab) == "Floor 2 of 4" and tab.stored(:local, "settings") == choices
+  expect heading(tab) == "Floor 2 of 4" and tab.stored(:local, "settings") == chosen
 }
 
 test "an expedition deals the one town that isn't in her notes" {

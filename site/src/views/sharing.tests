@@ -1,13 +1,13 @@
 import random
 import test_tabs { BrowserTab, css, open_tab, wait }
 import ../playing {
-  clear_town, dig, enter_town, press_main_button, follow_link, heading, open_after, open_game,
-  open_only_on, read_plans, reload, set_out,
+  abandon_expedition, choices, clear_town, dig, dig_at, enter_town, figures, follow_link, heading,
+  open_after, open_game, open_only_on, press_main_button, read_plans, reload, set_out, small_town,
 }
 import ../rules/builder { Address }
 import ../rules/expedition { Ending }
 import ../rules/round { Pace }
-import ../rules/sketch { at, names }
+import ../rules/sketch { names }
 
 with test_tabs
 
@@ -110,7 +110,7 @@ test "a town that's dug again doesn't change the notes" {
   again.click("Follow the hen")
   dig(again, open_only_on(read_plans(again), [0, 1, 2])[0])
   expect heading(again) == "Fresh air!"
-  expect again.texts(css(".part .figure")) == ["1 of 1 slipped", "0 of 1 slipped", "0 of 1 slipped"]
+  expect figures(again) == ["1 of 1 slipped", "0 of 1 slipped", "0 of 1 slipped"]
 }
 
 test "an invitation goes once it's taken up or turned down" {
@@ -126,8 +126,6 @@ test "an invitation goes once it's taken up or turned down" {
   wait(5s)
   expect heading(tab) == "Floor 1 of 3"
 }
-
-fn choices(tab: BrowserTab) -> List<Text> { tab.texts(css(".choice [aria-pressed=true]")) }
 
 // From the dark before floor 1, this checks the town's floors and its glance, and stops on floor 2.
 fn expect_town(tab: BrowserTab, depth: Int, glance: Duration) {
@@ -148,8 +146,7 @@ test "trying other towns after a friend's link keeps its glance, and leaves her 
   tab.click("3 floors")
   tab.click("10 s")
   follow_link(tab, "/?town=4321&floors=7&pace=sprint")
-  _ = read_plans(tab)
-  dig(tab, at("F6"))
+  dig_at(tab, "F6")
   tab.click("Try another town")
   expect_town(tab, 7, 3s)
   miss_town(tab)
@@ -161,9 +158,8 @@ test "trying other towns after a friend's link keeps its glance, and leaves her 
 }
 
 test "going deeper saves the floors in a run that she began, but not in one that a link did" {
-  tab = enter_town(Address { number: 4540, depth: 3 })
-  _ = read_plans(tab)
-  dig(tab, at("K8"))
+  tab = enter_town(small_town)
+  dig_at(tab, "K8")
   tab.click("Go deeper: 4 floors")
   tab.click("Give up")
   expect choices(tab) == ["3", "6 s"]
@@ -288,7 +284,6 @@ test "word of a damaged link outlasts abandoning an expedition, and the main but
   clear_town(tab)
   tab.visit("/?town=4540&floors=3")
   expect tab.is_visible(damaged) and tab.is_focused("Continue the expedition")
-  tab.click("Abandon the expedition")
-  tab.click("Abandon")
+  abandon_expedition(tab)
   expect tab.is_visible(damaged) and tab.is_focused("Follow the hen")
 }

@@ -1,10 +1,9 @@
 import test_tabs { BrowserTab, css, wait }
 import ../playing {
-  attribute, begun_town, cell_under, clear_town, dig, enter_town, filled_cells, follow_link,
-  heading, mark, noted_digs, open_game, open_only_on, press_for_town, press_main_button, read_plans,
-  set_out, standing,
+  begun_town, cell_under, choices, clear_town, dig, dig_at, enter_town, filled_cells, follow_link,
+  heading, link_to, mark, noted_digs, open_game, open_only_on, press_for_town, read_plans, set_out,
+  small_town, standing,
 }
-import ../rules/builder { Address }
 import ../rules/grid { Cell }
 import ../rules/journal { Dig }
 import ../rules/sketch { at }
@@ -12,9 +11,6 @@ import ../rules/sketch { at }
 with test_tabs
 
 const unnoted = "You started over, so this dig isn't in your notes."
-const small_town = Address { number: 4540, depth: 3 }
-
-fn revisit(tab: BrowserTab) { follow_link(tab, "/?town=4540&floors=3&pace=trot") }
 
 fn is_dark_before(tab: BrowserTab, floor: Int, depth: Int) -> Bool {
   heading(tab) == "Floor {floor} of {depth}" and tab.count(css(".plan")) == 0
@@ -72,7 +68,7 @@ test "starting over takes her mark away, keeps the link's glance, and leaves her
   tab = open_game()
   tab.click("3 floors")
   tab.click("10 s")
-  choices = tab.stored(:local, "settings")
+  chosen = tab.stored(:local, "settings")
   follow_link(tab, "/?town=4321&floors=7&pace=sprint")
   sights = watch(tab, 7, 7, 3s)
   wait(200ms)
@@ -90,8 +86,8 @@ test "starting over takes her mark away, keeps the link's glance, and leaves her
   tab.click("Send this town to a friend")
   expect tab.copied() == "https://page.test/?town=4321&floors=7&pace=sprint"
   tab.click("Change the floors or the glance")
-  expect tab.texts(css(".choice [aria-pressed=true]")) == ["3", "10 s"]
-  expect tab.stored(:local, "settings") == choices
+  expect choices(tab) == ["3", "10 s"]
+  expect tab.stored(:local, "settings") == chosen
 }
 
 test "she can start over again and again until the drill starts, and is noted if she gave that up" {
@@ -109,7 +105,7 @@ test "she can start over again and again until the drill starts, and is noted if
   expect is_dark_before(tab, 1, 3)
 
   tab.click("Give up")
-  revisit(tab)
+  follow_link(tab, link_to(small_town))
   _ = read_plans(tab)
   mark(tab, at("K8"))
   tab.click("Start the drill")
@@ -121,12 +117,10 @@ test "she can start over again and again until the drill starts, and is noted if
 
 test "starting over in a town that's in the notes leaves its first dig there" {
   tab = enter_town(small_town)
-  _ = read_plans(tab)
-  dig(tab, at("K8"))
-  revisit(tab)
+  dig_at(tab, "K8")
+  follow_link(tab, link_to(small_town))
   tab.click("Start over")
-  _ = read_plans(tab)
-  dig(tab, at("K9"))
+  dig_at(tab, "K9")
   expect heading(tab) == "Fresh air!" and tab.is_visible(unnoted)
   expect noted_digs(tab) == [Dig { address: small_town, slipped_levels: [] }]
 }
