@@ -2,7 +2,7 @@ import random
 import test_tabs { BoundingBox, BrowserTab, css, wait }
 import ./playing {
   abandon_expedition, begun_town, dig, dig_at, enter_town, find_true_patch, forfeit_town, heading,
-  mark, open_after, open_game, press_main_button, read_plans, reload, set_out,
+  mark, open_after, open_game, press_main_button, read_plans, reload, set_out, wait_for_plan,
 }
 import ./rules/builder { Address }
 import ./rules/expedition { Ending }
@@ -18,7 +18,7 @@ test "the whole board is in sight, and stays put from the first plan to the stac
   tab = open_game()
   tab.resize(width, height)
   tab.click("Follow the hen")
-  wait(1300ms)
+  wait_for_plan()
   first = board_box(tab)
   expect first.y >= 0.0 and first.y + first.height <= F64(height) and first.width > 300.0
 
@@ -34,7 +34,7 @@ test "in half of a laptop's screen, no plan is cut off, and the verdict leaves t
   tab = open_game()
   tab.resize(683, 700)
   tab.click("Follow the hen")
-  wait(1300ms)
+  wait_for_plan()
   first = board_box(tab)
   expect first.y >= 0.0 and first.y + first.height <= 700.0
 
@@ -76,7 +76,7 @@ fn win_in_window(width: Int, height: Int, look: fn(BrowserTab)) {
   tab.resize(width, height)
   tab.click("Follow the hen")
   for _ in 0..3 {
-    wait(1300ms)
+    wait_for_plan()
     expect tab.count(css(".plan")) == 1
     look(tab)
     press_main_button(tab)
@@ -122,7 +122,7 @@ fn board_in_each_window(tab: BrowserTab) -> List<BoundingBox> {
 test "in a window of any shape, the board and the main button are in sight at each stage" {
   set_time_limit(5m)
   tab = enter_town(Address { number: 4821, depth: 7 })
-  wait(1300ms)
+  wait_for_plan()
   boards = board_in_each_window(tab)
   expect tab.count(css(".plan")) == 1
 
@@ -139,7 +139,7 @@ test "in a window of any shape, starting over and its verdict leave the board wh
   set_time_limit(5m)
   address = Address { number: 4821, depth: 7 }
   tab = enter_town(address)
-  wait(1300ms)
+  wait_for_plan()
   boards = board_in_each_window(tab)
   tab.click("Start over")
 
@@ -159,7 +159,7 @@ test "starting over from the foot of a small window brings the whole plan back i
   tab.scroll_by(css("html"), 0, 500)
   expect board_box(tab).y < first.y
   tab.click("Start over")
-  wait(1300ms)
+  wait_for_plan()
   expect board_box(tab) == first and not tab.overflows_horizontally(css("html"))
 }
 
@@ -168,7 +168,7 @@ test "in a window of any shape, an expedition's score and points leave the board
   tab = open_after(List.filled(7, Ending.clear))
   tab.click("Continue the expedition")
   town = builder.build(begun_town(tab))
-  wait(1300ms)
+  wait_for_plan()
   boards = board_in_each_window(tab)
 
   // A false patch has the longest verdict.
@@ -213,7 +213,7 @@ test "making room in the smallest windows costs the others none of their board" 
 test "one pixel of the window decides where the words go, and whether there's a cutaway" {
   tab = open_game("/?town=4540&floors=3&pace=stroll")
   tab.click("Follow the hen")
-  wait(1300ms)
+  wait_for_plan()
   for (width, height, board_width, are_words_beside, has_cutaway) in [
     (400, 400, 220.0, true, false), (400, 401, 171.0, false, true),
     (560, 300, 252.0, true, false), (561, 300, 148.0, true, true),
@@ -321,8 +321,8 @@ test "whichever button was pressed after the last town, nothing covers the next 
   for nth, _ in tab.texts(css("button")) {
     tab.click(tab.texts(css("button"))[nth])
     tab.press("escape")
-    if not tab.is_visible("Next floor") { tab.click(css(".controls .primary")) }
-    wait(1300ms)
+    if not tab.is_visible("Next floor") { press_main_button(tab) }
+    wait_for_plan()
     expect tab.count(css(".plan")) == 1
     expect_uncovered(tab)
     dig_at(tab, "A1")
@@ -333,7 +333,7 @@ test "a round can be played with the keyboard alone" {
   tab = open_game("/?town=706&floors=3&pace=trot")
   tab.press("enter")
   for _ in 0..3 {
-    wait(1300ms)
+    wait_for_plan()
     tab.press("space")
   }
 

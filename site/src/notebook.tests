@@ -3,7 +3,7 @@ import random
 import test_tabs { BrowserTab, css }
 import ./playing {
   begun_town, clear_town, dig, dig_at, enter_town, erase_notes, figures, follow_link, heading,
-  link_to, noted_digs, open_game, read_plans, reload, save_journal, small_town, visit,
+  link_to, noted_digs, open_game, plans_of, read_plans, reload, save_journal, small_town, visit,
 }
 import ./rules/builder { Address }
 import ./rules/sketch { journal_of_all_but }
@@ -46,7 +46,7 @@ test "a town that she started over and drilled isn't dealt while another is left
   button = each("Start an expedition", "Follow the hen")
   tab.click(button)
   expect button == "Follow the hen" or begun_town(tab) == left
-  expect read_plans(tab) == builder.build(left).floors.map(floor => floor.open_cells())
+  expect read_plans(tab) == plans_of(left)
 }
 
 test "a town that she started over and gave up still counts, but the example never does" {

@@ -70,11 +70,22 @@ pub fn number(text: Str) -> Int { text.to_int() else panic("{text} isn't a numbe
 
 pub fn heading(tab: BrowserTab) -> Text { tab.texts(css(".story h2")).join("|") }
 
+// Waits out the dark second before a plan, with a few frames to spare.
+pub fn wait_for_plan() { wait(1300ms) }
+
+// From the dark before floor 1, this checks the town's floors and its glance, and stops on floor 2.
+pub fn expect_town(tab: BrowserTab, depth: Int, glance: Duration) {
+  wait(glance + 800ms)
+  expect heading(tab) == "Floor 1 of {depth}"
+  wait(600ms)
+  expect heading(tab) == "Floor 2 of {depth}"
+}
+
 // Follows the hen all the way down and climbs back up. Gives each plan's open cells.
 pub fn read_plans(tab: BrowserTab) -> List<List<Cell>> {
   var plans = List<List<Cell>>()
   loop {
-    wait(1300ms)
+    wait_for_plan()
     plans.push(filled_cells(tab, ".plan .open"))
     if tab.is_visible("Climb back up") { break }
     tab.click("Next floor")
@@ -82,6 +93,11 @@ pub fn read_plans(tab: BrowserTab) -> List<List<Cell>> {
 
   tab.click("Climb back up")
   plans
+}
+
+// What `read_plans` should give in this town.
+pub fn plans_of(address: Address) -> List<List<Cell>> {
+  builder.build(address).floors.map(floor => floor.open_cells())
 }
 
 // Opens the game, and goes down a town that's dealt and back up. Gives the tab and the plans.
@@ -128,7 +144,7 @@ pub fn set_out() -> BrowserTab {
 
 // Waits for floor 1 of an expedition's town to be lit, and gives up.
 pub fn forfeit_town(tab: BrowserTab) {
-  wait(1300ms)
+  wait_for_plan()
   tab.click("Give up")
 }
 

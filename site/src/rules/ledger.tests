@@ -49,7 +49,7 @@ test "a saved expedition that breaks a rule isn't read" {
 
 type Move = start(Pace) | go_on | end(Ending) | abandon | reload
 
-// This model follows the ticket's words. It knows which tab has the one look at the begun town.
+// This model follows the rules in README.md. It knows which tab has the one look at the begun town.
 data Model {
   pace: Pace? = none,
   points: List<Int> = [],

@@ -1,5 +1,8 @@
 import test_tabs { BoundingBox, BrowserTab, css, wait }
-import ../playing { attribute, cell_under, enter_town, filled_cells, heading, mark, open_game }
+import ../playing {
+  attribute, cell_under, enter_town, filled_cells, heading, mark, open_game, press_main_button,
+  wait_for_plan,
+}
 import ../rules/builder { Address }
 import ../rules/grid { Cell }
 import ../rules/town { Town }
@@ -12,10 +15,10 @@ fn tour(tab: BrowserTab, town: Town, look: fn()) {
   for level in 0..town.depth() {
     expect heading(tab) == "Floor {level + 1} of {town.depth()}" and tab.count(css(".plan")) == 0
     look()
-    wait(1300ms)
+    wait_for_plan()
     expect tab.count(css(".plan")) == 1
     look()
-    tab.click(css(".controls .primary"))
+    press_main_button(tab)
   }
 
   look()
@@ -80,11 +83,11 @@ test "all seven plans of the deepest town are at one scale on the screen" {
   tab.resize(width, height)
   (board, landmarks) = (tab.bounding_box(css(".board")), tab.bounding_boxes(css(".landmark")))
   for _ in 0..7 {
-    wait(1300ms)
+    wait_for_plan()
     expect tab.bounding_box(css(".board")) == board
     expect tab.bounding_boxes(css(".landmark")) == landmarks
     expect spans(tab.bounding_box(css(".plan .open")), filled_cells(tab, ".plan .open"), board)
-    tab.click(css(".controls .primary"))
+    press_main_button(tab)
   }
 
   expect heading(tab) == "Where will you dig?"

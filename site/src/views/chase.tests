@@ -1,7 +1,7 @@
 import test_tabs { css, wait }
 import ../playing {
   after_the_chase, attribute, cell_under, dig, enter_town, filled_cells, heading, is_outline_of,
-  open_game,
+  open_game, press_main_button, wait_for_plan,
 }
 import ../rules/builder { Address }
 import ../rules/patch { patches }
@@ -13,7 +13,7 @@ test "each plan is up for a glance, with darkness before it" {
   tab = open_game()
   tab.click("Follow the hen")
   expect heading(tab) == "Floor 1 of 3" and tab.count(css(".plan")) == 0
-  wait(1300ms)
+  wait_for_plan()
   expect tab.count(css(".plan")) == 1
   wait(5500ms)
   expect heading(tab) == "Floor 1 of 3" and tab.count(css(".plan")) == 1
@@ -40,12 +40,12 @@ test "every plan has the same scale and the same landmarks" {
   tab.click("Follow the hen")
   var frames = Set<List<Text>>()
   for _ in 0..3 {
-    wait(1300ms)
+    wait_for_plan()
     places = ["well", "oak", "tower", "windmill"].map(
       kind => attribute(tab, ".landmark-{kind}", "transform")
     )
     frames.add(places + [attribute(tab, ".board", "viewBox")])
-    tab.click(css(".controls .primary"))
+    press_main_button(tab)
   }
 
   expect frames.size == 1
@@ -54,9 +54,9 @@ test "every plan has the same scale and the same landmarks" {
 test "a double click on Next floor doesn't skip a floor" {
   tab = open_game()
   tab.click("Follow the hen")
-  wait(1300ms)
+  wait_for_plan()
   tab.double_click("Next floor")
-  wait(1300ms)
+  wait_for_plan()
   expect heading(tab) == "Floor 2 of 3" and tab.count(css(".plan")) == 1
 }
 
@@ -86,7 +86,7 @@ test "giving up stops the clock, and the next town starts from the top" {
 test "the hen runs through open space, and drops through the hole to the next floor" {
   tab = open_game()
   tab.click("Follow the hen")
-  wait(1300ms)
+  wait_for_plan()
   (open, hole) = (filled_cells(tab, ".plan .open"), cell_under(tab, ".hole"))
   expect cell_under(tab, ".runaway") != hole
   for _ in 0..11 {
@@ -101,7 +101,7 @@ test "the hen runs through open space, and drops through the hole to the next fl
 test "a plan's walls, signs, rulers and description agree with its rooms" {
   tab = open_game("/?town=706&floors=3&pace=trot")
   tab.click("Follow the hen")
-  wait(1300ms)
+  wait_for_plan()
   expect is_outline_of(tab, ".plan .walls", filled_cells(tab, ".plan .open"))
   expect tab.count(css(".plan .sign")) == 4
   expect attribute(tab, ".board", "aria-label")
@@ -125,9 +125,9 @@ test "at every depth, nothing but the lit plan shows a floor before the drill st
   while heading(tab) != "Where will you dig?" {
     expect tab.count(spoilers) == 0 and tab.count(css(".plan")) == 0
     expect attribute(tab, ".board", "aria-label") == "It's too dark to see."
-    wait(1300ms)
+    wait_for_plan()
     expect tab.count(spoilers) == 0 and tab.count(css(".plan")) == 1
-    tab.click(css(".controls .primary"))
+    press_main_button(tab)
   }
 
   expect tab.count(spoilers) == 0 and tab.count(css(".plan")) == 0

@@ -1,7 +1,8 @@
 import test_tabs { BrowserTab, css, wait }
 import ../playing {
   after_the_chase, attribute, cell_under, dig, dig_at, enter_town, filled_cells, heading,
-  is_outline_of, mark, open_game, open_only_on, read_plans, small_town,
+  is_outline_of, mark, open_game, open_only_on, press_main_button, read_plans, small_town,
+  wait_for_plan,
 }
 import ../rules/builder { Address }
 import ../rules/grid { Cell }
@@ -197,9 +198,9 @@ test "a floor that's alone is drawn as it was in the chase, under the true patch
   tab = enter_town(Address { number: 4321, depth: 7 })
   var chased = List<List<Text>>()
   for _ in 0..7 {
-    wait(1300ms)
+    wait_for_plan()
     chased.push(drawn_plan(tab))
-    tab.click(css(".controls .primary"))
+    press_main_button(tab)
   }
 
   dig(tab, at("F6"))

@@ -1,6 +1,7 @@
 import test_tabs { BrowserTab, css, role, wait }
 import ../playing {
-  attribute, dig, erase_notes, figures, mark, open_game, open_only_on, read_plans, save_journal,
+  attribute, dig, erase_notes, figures, mark, open_game, open_only_on, plans_of, read_plans,
+  save_journal, wait_for_plan,
 }
 import ../rules/builder { Address }
 import ../rules/sketch { alike, journal_of, journal_of_all_but }
@@ -117,7 +118,7 @@ test "a browser that won't save is reported between rounds, and not during one" 
   tab = open_game()
   tab.set_storage_full(true)
   tab.click("Follow the hen")
-  wait(1300ms)
+  wait_for_plan()
   expect tab.count(css(".plan")) == 1 and not tab.has_text(css("body"), "couldn't be saved")
   dig(tab, open_only_on(read_plans(tab), [0, 1])[0])
   expect tab.is_visible("Your field notes couldn't be saved on this device.")
@@ -166,5 +167,5 @@ test "a player who has dug all the towns but one is dealt that one" {
   (tab, left) = (open_game(), Address { number: 5000, depth: 3 })
   save_journal(tab, journal_of_all_but([left]))
   tab.click("Follow the hen")
-  expect read_plans(tab) == builder.build(left).floors.map(floor => floor.open_cells())
+  expect read_plans(tab) == plans_of(left)
 }

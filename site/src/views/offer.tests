@@ -1,8 +1,8 @@
 import test_tabs { BrowserTab, css, wait }
 import ../playing {
-  abandon_expedition, bests, choices, clear_town, dig, dig_at, erase_notes, find_true_patch,
-  forfeit_town, heading, mark, noted_digs, open_after, open_game, open_only_on, press_main_button,
-  read_plans, reload, set_out, shafts, standing, underway,
+  abandon_expedition, bests, choices, clear_town, dig, dig_at, erase_notes, expect_town,
+  find_true_patch, forfeit_town, heading, mark, noted_digs, open_after, open_game, open_only_on,
+  press_main_button, read_plans, reload, set_out, shafts, standing, underway,
 }
 import ../rules/expedition { Ending }
 
@@ -57,10 +57,7 @@ test "single towns, links and erasing the notes leave an expedition as it was" {
 
   tab.click("Continue the expedition")
   expect standing(tab) == "Town 2 of 8, Score 30"
-  wait(3800ms)
-  expect heading(tab) == "Floor 1 of 4"
-  wait(600ms)
-  expect heading(tab) == "Floor 2 of 4"
+  expect_town(tab, 4, 3s)
   expect choices(open_game()) == ["7", "10 s"]
 }
 

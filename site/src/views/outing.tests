@@ -1,8 +1,8 @@
 import test_tabs { BrowserTab, css, wait }
 import ../playing {
-  attribute, begun_town, bests, clear_town, dig, find_true_patch, forfeit_town, heading, mark,
-  noted_digs, open_after, open_game, press_for_town, press_main_button, read_plans, set_out,
-  standing,
+  attribute, begun_town, bests, clear_town, dig, expect_town, find_true_patch, forfeit_town,
+  heading, mark, noted_digs, open_after, open_game, plans_of, press_for_town, press_main_button,
+  read_plans, set_out, standing, wait_for_plan,
 }
 import ../rules/builder { Address }
 import ../rules/expedition { Ending }
@@ -114,17 +114,15 @@ test "every town is at the glance that it started with, and her choices stay as 
   expect heading(tab) == "Floor 1 of 3"
   clear_town(tab)
   press_main_button(tab)
-  wait(3800ms)
-  expect heading(tab) == "Floor 1 of 4"
-  wait(600ms)
-  expect heading(tab) == "Floor 2 of 4" and tab.stored(:local, "settings") == chosen
+  expect_town(tab, 4, 3s)
+  expect tab.stored(:local, "settings") == chosen
 }
 
 test "an expedition deals the one town that isn't in her notes" {
   set_time_limit(2m)
   (tab, left) = (open_game(), Address { number: 5000, depth: 3 })
   press_for_town(tab, "Start an expedition", left)
-  expect read_plans(tab) == builder.build(left).floors.map(floor => floor.open_cells())
+  expect read_plans(tab) == plans_of(left)
 }
 
 test "giving up all eight scores nothing, notes nothing, and never shows a town again" {
@@ -132,7 +130,7 @@ test "giving up all eight scores nothing, notes nothing, and never shows a town 
   var first_plans = Set<Text>()
   for town in 1..=8 {
     expect heading(tab) == "Floor 1 of 3" and standing(tab) == "Town {town} of 8, Score 0"
-    wait(1300ms)
+    wait_for_plan()
     first_plans.add(attribute(tab, ".plan .open", "d"))
     if town % 2 == 0 { mark(tab, find_true_patch(tab)) }
     expect tab.is_visible("Giving up forfeits this town, for 0 points.")
@@ -164,7 +162,7 @@ test "the second half of a double click doesn't forfeit a town, begin one or ski
   tab.click("Continue the expedition")
   (width, height) = each((1280, 720), (844, 390), (390, 664))
   tab.resize(width, height)
-  wait(1300ms)
+  wait_for_plan()
   tab.double_click("Give up")
   expect heading(tab) == "Town 7 forfeited"
   tab.double_click("Next town: 3 floors")
@@ -199,7 +197,7 @@ test "a slow second tap, which lands on Give up, doesn't forfeit a town that she
   }
 
   tab.click("Next town: 3 floors")
-  wait(1300ms)
+  wait_for_plan()
   tab.click("Next floor")
   expect heading(tab) == "Floor 2 of 3" and tab.count(css(".plan")) == 0
   tab.click("Give up")

@@ -1,8 +1,9 @@
 import random
 import test_tabs { BrowserTab, css, open_tab, wait }
 import ../playing {
-  abandon_expedition, choices, clear_town, dig, dig_at, enter_town, figures, follow_link, heading,
-  open_after, open_game, open_only_on, press_main_button, read_plans, reload, set_out, small_town,
+  abandon_expedition, choices, clear_town, dig, dig_at, enter_town, expect_town, figures,
+  follow_link, heading, open_after, open_game, open_only_on, plans_of, press_main_button,
+  read_plans, reload, set_out, small_town, wait_for_plan,
 }
 import ../rules/builder { Address }
 import ../rules/expedition { Ending }
@@ -70,15 +71,14 @@ test "a link that's shown to copy by hand doesn't stay up over the next town"
   tab = enter_town(Address { number: 4821, depth: 4 })
   finish_and_share(tab)
   expect tab.has_text(css("body"), "Copy this link")
-  tab.click(css(".controls .primary"))
-  wait(1300ms)
+  press_main_button(tab)
+  wait_for_plan()
   expect tab.count(css(".plan")) == 1 and not tab.has_text(css("body"), "Copy this link")
 }
 
 test "the page draws the very town that the rules build" {
   address = Address { number: each(1, 4821, 9999), depth: each(3, 4, 5, 6, 7) }
-  expect read_plans(enter_town(address))
-    == builder.build(address).floors.map(floor => floor.open_cells())
+  expect read_plans(enter_town(address)) == plans_of(address)
 }
 
 // These are written out, since a link that has been sent can't follow a change to the code.
@@ -125,14 +125,6 @@ test "an invitation goes once it's taken up or turned down" {
   tab.click("Follow the hen")
   wait(5s)
   expect heading(tab) == "Floor 1 of 3"
-}
-
-// From the dark before floor 1, this checks the town's floors and its glance, and stops on floor 2.
-fn expect_town(tab: BrowserTab, depth: Int, glance: Duration) {
-  wait(glance + 800ms)
-  expect heading(tab) == "Floor 1 of {depth}"
-  wait(600ms)
-  expect heading(tab) == "Floor 2 of {depth}"
 }
 
 // From floor 2, this digs where the last floor is solid and the one above it is open.
@@ -270,7 +262,7 @@ test "word of a damaged link outlasts choices and reloads, but not a town of any
   expect tab.is_visible(damaged)
   if endings == 8 { tab.click("See your last expedition") }
   tab.click(button)
-  wait(1300ms)
+  wait_for_plan()
   expect tab.is_focused("Next floor")
   tab.click("Give up")
   if tab.is_visible("Take a break") { tab.click("Take a break") }

@@ -2,7 +2,7 @@ import test_tabs { BrowserTab, css, wait }
 import ../playing {
   begun_town, cell_under, choices, clear_town, dig, dig_at, enter_town, filled_cells, follow_link,
   heading, link_to, mark, noted_digs, open_game, open_only_on, press_for_town, read_plans, set_out,
-  small_town, standing,
+  small_town, standing, wait_for_plan,
 }
 import ../rules/grid { Cell }
 import ../rules/journal { Dig }
@@ -155,7 +155,7 @@ test "after starting over by the keyboard, Enter goes on to the next floor" {
   expect tab.is_focused("Start over")
   tab.press("enter")
   expect is_dark_before(tab, 1, 3) and tab.is_focused("Next floor")
-  wait(1300ms)
+  wait_for_plan()
   tab.press("enter")
   expect is_dark_before(tab, 2, 3)
 }

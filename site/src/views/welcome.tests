@@ -1,5 +1,7 @@
-import test_tabs { wait }
-import ../playing { cell_under, filled_cells, heading, open_game, open_only_on, read_plans }
+import test_tabs
+import ../playing {
+  cell_under, expect_town, filled_cells, heading, open_game, open_only_on, read_plans, reload,
+}
 import ../rules/sketch { names }
 
 with test_tabs
@@ -25,13 +27,9 @@ test "a glance lasts as long as its button says, and the choices outlast a reloa
   tab = open_game()
   tab.click("5 floors")
   tab.click("{seconds} s")
-  tab.reload()
-  tab.set_frame_rate(10)
+  reload(tab)
   tab.click("Follow the hen")
-  wait(1s * seconds + 800ms)
-  expect heading(tab) == "Floor 1 of 5"
-  wait(600ms)
-  expect heading(tab) == "Floor 2 of 5"
+  expect_town(tab, 5, 1s * seconds)
 }
 
 test "a choice in another tab doesn't disturb a round" {
