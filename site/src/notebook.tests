@@ -1,9 +1,10 @@
-// A town whose answer she has seen doesn't count again.
+// A town whose answer she has seen doesn't count again, and isn't dealt while another is left.
 import random
 import test_tabs { BrowserTab, css }
 import ./playing {
   begun_town, clear_town, dig, dig_at, enter_town, erase_notes, figures, follow_link, heading,
-  link_to, noted_digs, open_game, plans_of, read_plans, reload, save_journal, small_town, visit,
+  link_to, noted_digs, open_game, open_only_on, plans_of, press_for_town, read_plans, reload,
+  save_journal, small_town, unnoted, visit,
 }
 import ./rules/builder { Address }
 import ./rules/sketch { journal_of_all_but }
@@ -12,6 +13,31 @@ with test_tabs
 
 const dug_before = "You've dug there before, so it won't go in your notes."
 const is_example = "That's the example on this page, so it won't go in your notes."
+
+test "a town that's dug again doesn't change the notes" {
+  link = "/?town=4821&floors=3&pace=trot"
+  tab = open_game(link)
+  expect not tab.has_text(css(".invited"), "dug there before")
+  tab.click("Follow the hen")
+  dig(tab, open_only_on(read_plans(tab), [1, 2])[0])
+
+  again = open_game(link)
+  expect again.has_text(css(".invited"), "dug there before")
+  again.click("Follow the hen")
+  dig(again, open_only_on(read_plans(again), [0, 1, 2])[0])
+  expect heading(again) == "Fresh air!"
+  expect figures(again) == ["1 of 1 slipped", "0 of 1 slipped", "0 of 1 slipped"]
+}
+
+test "starting over in a town that's in the notes leaves its first dig there" {
+  tab = enter_town(small_town)
+  dig_at(tab, "K8")
+  follow_link(tab, link_to(small_town))
+  tab.click("Start over")
+  dig_at(tab, "K9")
+  expect heading(tab) == "Fresh air!" and tab.is_visible(unnoted)
+  expect noted_digs(tab) == [Dig { address: small_town, slipped_levels: [] }]
+}
 
 test "a town that she started over and drilled counts as dug, until the notes are erased" {
   tab = enter_town(small_town)
@@ -33,6 +59,24 @@ test "a town that she started over and drilled counts as dug, until the notes ar
   follow_link(tab, link_to(small_town))
   dig_at(tab, "K8")
   expect noted_digs(tab) == [Dig { address: small_town, slipped_levels: [] }]
+}
+
+test "a player who has dug all the towns but one is dealt that one" {
+  set_time_limit(2m)
+  (tab, left) = (open_game(), Address { number: 5000, depth: 3 })
+  save_journal(tab, journal_of_all_but([left]))
+  tab.click("Follow the hen")
+  expect read_plans(tab) == plans_of(left)
+}
+
+test "the town that she has just dug isn't dealt next, even if it's the last one not in the notes" {
+  set_time_limit(2m)
+  tab = enter_town(small_town)
+  tab.click("Start over")
+  plans = read_plans(tab)
+  dig(tab, open_only_on(plans, [0])[0])
+  press_for_town(tab, "Try another town", small_town)
+  expect read_plans(tab) != plans
 }
 
 test "a town that she started over and drilled isn't dealt while another is left" {
@@ -144,7 +188,7 @@ test "the example's link still calls it the example once she has started it over
   tab.click("Start over")
   dig_at(tab, "G8")
   expect heading(tab) == "So close"
-  expect tab.is_visible("You started over, so this dig isn't in your notes.")
+  expect tab.is_visible(unnoted)
 
   visit(tab, "/?town=706&floors=3&pace=trot")
   expect tab.has_text(css(".invited"), is_example) and not tab.has_text(css(".invited"), dug_before)

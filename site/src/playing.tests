@@ -11,6 +11,8 @@ import ./rules/sketch { at, journal_of_all_but }
 // Its true patch is K8, L8, K9 and L9.
 pub const small_town = Address { number: 4540, depth: 3 }
 
+pub const unnoted = "You started over, so this dig isn't in your notes."
+
 // A low frame rate keeps long games quick to test.
 pub fn open_game(address: Str = "/") -> BrowserTab {
   tab = open_tab(address)

@@ -1,10 +1,9 @@
 import test_tabs { BrowserTab, css, role, wait }
 import ../playing {
-  attribute, dig, erase_notes, figures, mark, open_game, open_only_on, plans_of, read_plans,
-  save_journal, wait_for_plan,
+  attribute, dig, erase_notes, figures, mark, open_game, open_only_on, read_plans, save_journal,
+  wait_for_plan,
 }
-import ../rules/builder { Address }
-import ../rules/sketch { alike, journal_of, journal_of_all_but }
+import ../rules/sketch { alike, journal_of }
 import ../rules/town { Depth }
 
 with test_tabs
@@ -160,12 +159,4 @@ test "the link in the header brings the notes into sight, and leaves the stack a
   wait(1s)
   expect tab.bounding_box(css(".part-late")).y < 600.0
   expect tab.count(css(".tracing")) == 3 and tab.count(css(".example")) == 0
-}
-
-test "a player who has dug all the towns but one is dealt that one" {
-  set_time_limit(2m)
-  (tab, left) = (open_game(), Address { number: 5000, depth: 3 })
-  save_journal(tab, journal_of_all_but([left]))
-  tab.click("Follow the hen")
-  expect read_plans(tab) == plans_of(left)
 }

@@ -1,9 +1,9 @@
 import random
 import test_tabs { BrowserTab, css, open_tab, wait }
 import ../playing {
-  abandon_expedition, choices, clear_town, dig, dig_at, enter_town, expect_town, figures,
-  follow_link, heading, open_after, open_game, open_only_on, plans_of, press_main_button,
-  read_plans, reload, set_out, small_town, wait_for_plan,
+  abandon_expedition, choices, clear_town, dig, dig_at, enter_town, expect_town, follow_link,
+  heading, open_after, open_game, open_only_on, plans_of, press_main_button, read_plans, reload,
+  set_out, small_town, wait_for_plan,
 }
 import ../rules/builder { Address }
 import ../rules/expedition { Ending }
@@ -96,21 +96,6 @@ test "an old link still has the same pace and the same answer" {
   tab.click("Follow the hen")
   plans = read_plans(tab)
   expect names(open_only_on(plans, List.filled_by(plans.size, level => level))) == answer
-}
-
-test "a town that's dug again doesn't change the notes" {
-  link = "/?town=4821&floors=3&pace=trot"
-  tab = open_game(link)
-  expect not tab.has_text(css(".invited"), "dug there before")
-  tab.click("Follow the hen")
-  dig(tab, open_only_on(read_plans(tab), [1, 2])[0])
-
-  again = open_game(link)
-  expect again.has_text(css(".invited"), "dug there before")
-  again.click("Follow the hen")
-  dig(again, open_only_on(read_plans(again), [0, 1, 2])[0])
-  expect heading(again) == "Fresh air!"
-  expect figures(again) == ["1 of 1 slipped", "0 of 1 slipped", "0 of 1 slipped"]
 }
 
 test "an invitation goes once it's taken up or turned down" {

@@ -1,16 +1,14 @@
 import test_tabs { BrowserTab, css, wait }
 import ../playing {
-  begun_town, cell_under, choices, clear_town, dig, dig_at, enter_town, filled_cells, follow_link,
-  heading, link_to, mark, noted_digs, open_game, open_only_on, press_for_town, read_plans, set_out,
-  small_town, standing, wait_for_plan,
+  begun_town, cell_under, choices, clear_town, dig, enter_town, filled_cells, follow_link, heading,
+  link_to, mark, noted_digs, open_game, press_for_town, read_plans, set_out, small_town, standing,
+  unnoted, wait_for_plan,
 }
 import ../rules/grid { Cell }
 import ../rules/journal { Dig }
 import ../rules/sketch { at }
 
 with test_tabs
-
-const unnoted = "You started over, so this dig isn't in your notes."
 
 fn is_dark_before(tab: BrowserTab, floor: Int, depth: Int) -> Bool {
   heading(tab) == "Floor {floor} of {depth}" and tab.count(css(".plan")) == 0
@@ -115,16 +113,6 @@ test "she can start over again and again until the drill starts, and is noted if
   expect noted_digs(tab) == [Dig { address: small_town, slipped_levels: [] }]
 }
 
-test "starting over in a town that's in the notes leaves its first dig there" {
-  tab = enter_town(small_town)
-  dig_at(tab, "K8")
-  follow_link(tab, link_to(small_town))
-  tab.click("Start over")
-  dig_at(tab, "K9")
-  expect heading(tab) == "Fresh air!" and tab.is_visible(unnoted)
-  expect noted_digs(tab) == [Dig { address: small_town, slipped_levels: [] }]
-}
-
 test "a press in the first dark second counts too, but not for the town after one she gave up" {
   tab = enter_town(small_town)
   wait(700ms)
@@ -189,14 +177,4 @@ test "a single town can't be started over while another tab's expedition has beg
   expect begun_town(other) == small_town and not single.is_visible("Start over")
   clear_town(other)
   expect standing(other) == "Town 1 of 8, Score 30" and single.is_visible("Start over")
-}
-
-test "the town that she has just dug isn't dealt next, even if it's the last one not in the notes" {
-  set_time_limit(2m)
-  tab = enter_town(small_town)
-  tab.click("Start over")
-  plans = read_plans(tab)
-  dig(tab, open_only_on(plans, [0])[0])
-  press_for_town(tab, "Try another town", small_town)
-  expect read_plans(tab) != plans
 }
