@@ -17,8 +17,13 @@
   --font-heading: "Iowan Old Style", "Palatino Linotype", Palatino, Georgia, serif;
   --radius: 10px;
   --soil: #2b1d14;
+  --raised-soil: #3a291c;
+  --notice: #4a3420;
+  --edge: #5a432f;
   --outline: #33231a;
   --paper: #f6ecd4;
+  --soft-text: #dccbb0;
+  --faint-text: #c3b092;
   --lamplight: #ffd257;
   --good: #9fd685;
   --bad: #ff9b85;

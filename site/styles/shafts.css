@@ -6,7 +6,7 @@
   overflow: hidden;
   border-radius: 14px;
   background: #1d130d;
-  box-shadow: 0 0 0 1px #5a432f, 0 12px 40px #0008;
+  box-shadow: 0 0 0 1px var(--edge), 0 12px 40px #0008;
   user-select: none;
 }
 
@@ -42,14 +42,14 @@
 .ended-clear .floors > span::before { content: ""; width: 68%; height: 58%; border-radius: 35% 35% 2px 2px; background: #fff6dd }
 .ended-close { --tone: var(--lamplight); --bore: repeating-linear-gradient(135deg, var(--lamplight) 0 4px, #150d08 4px 8px) }
 .ended-missed { --tone: var(--bad); --bore: #6b625a }
-.ended-forfeited { --tone: #c3b092; --bore: none }
+.ended-forfeited { --tone: var(--faint-text); --bore: none }
 .ended-forfeited .floors > span { border: 1px dashed #8a7358; background: color-mix(in oklab, var(--ink) 14%, #1c120c) }
 
 .seal { display: grid; place-items: center; width: 1.5em; height: 1.5em; border-radius: 50%; background: var(--tone); color: var(--outline) }
 .seal svg { width: 1em; height: 1em; stroke-width: 3 }
 .shafts li > .seal { margin-top: 0.35rem; font-size: clamp(0.85rem, 2.2cqw, 1.15rem) }
 
-.shafts figcaption { display: flex; flex-wrap: wrap; justify-content: center; gap: 0.2rem 3.5cqw; margin: 0; padding: 0.6rem 0.25rem; color: #dccbb0; font-size: clamp(0.7rem, 3.4cqw, 0.9rem) }
+.shafts figcaption { display: flex; flex-wrap: wrap; justify-content: center; gap: 0.2rem 3.5cqw; margin: 0; padding: 0.6rem 0.25rem; color: var(--soft-text); font-size: clamp(0.7rem, 3.4cqw, 0.9rem) }
 .shafts figcaption > span { display: flex; align-items: center; gap: 0.3em }
 
 @media (orientation: portrait) and (max-width: 62rem), (max-width: 35rem), (max-height: 13rem) {
