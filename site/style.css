@@ -1,5 +1,5 @@
 @import "stet/look";
-@import "./styles/layout.css";
+@import "./styles/panel.css";
 @import "./styles/board.css";
 @import "./styles/stack.css";
 @import "./styles/hen.css";
@@ -7,6 +7,8 @@
 @import "./styles/notes.css";
 @import "./styles/expedition.css";
 @import "./styles/shafts.css";
+/* This comes last, since its queries override the others. */
+@import "./styles/layout.css";
 
 @palette { color: #f2b63c; gray: warm }
 

@@ -1,5 +1,5 @@
 /* The town from the side. */
-.cutaway { grid-area: cutaway; display: block; width: 100%; border-radius: 14px; box-shadow: 0 0 0 1px var(--edge), 0 12px 40px #0008; user-select: none }
+.cutaway { display: block; width: 100%; border-radius: 14px; box-shadow: 0 0 0 1px var(--edge), 0 12px 40px #0008; user-select: none }
 .cutaway text { text-anchor: middle; dominant-baseline: central; font-family: var(--font-heading) }
 
 .cloud { fill: #fffd; animation: drift 30s alternate infinite ease-in-out }

@@ -8,7 +8,6 @@
 main:has(.progress) .steps { display: none }
 .progress { display: flex; flex-wrap: wrap; justify-content: center; gap: 0 0.9rem; text-align: center }
 .progress small { flex-basis: 100%; color: var(--faint-text); font-size: 0.9rem }
-.caution { padding: 0.35rem 0.7rem; border-radius: 8px; background: var(--notice); color: var(--bad); font-size: 0.9rem }
 
 .bests { display: grid; grid-template-columns: repeat(3, 1fr); gap: 0.3rem; margin: 0; text-align: center }
 .bests dt { color: var(--faint-text); font-size: 0.8rem; font-weight: 400 }
@@ -28,15 +27,3 @@ main:has(.progress) .steps { display: none }
 .total { display: flex; flex-wrap: wrap; align-items: center; gap: 0 1rem }
 .total b { color: var(--lamplight); font: 700 3.2rem/1 var(--font-heading) }
 .total .award { font-size: 1.05rem }
-
-/* Where a verdict has no room for both, its warnings take the place of its sentence. */
-@media (orientation: portrait) and (max-width: 62rem), (max-width: 35rem), (max-height: 22rem) {
-  .story:has(.caution) > p:not(.caution) { display: none }
-  .story .caution { padding: 0; background: none; font-size: inherit }
-}
-
-/* In a narrow header, the town and the score take the title's place. */
-@media (max-width: 62rem), (max-height: 32rem) {
-  header:has(.standing) h1 { position: absolute; clip-path: inset(50%) }
-  .standing { margin-inline-end: auto; font-size: 0.9rem; line-height: 1.25 }
-}

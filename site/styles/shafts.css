@@ -1,6 +1,5 @@
-/* An expedition's shafts, side by side. They take the place of both the cutaway and the board. */
+/* An expedition's shafts, side by side. */
 .shafts {
-  grid-area: cutaway / cutaway / scene / scene;
   container-type: inline-size;
   margin: 0;
   overflow: hidden;
@@ -51,15 +50,5 @@
 
 .shafts figcaption { display: flex; flex-wrap: wrap; justify-content: center; gap: 0.2rem 3.5cqw; margin: 0; padding: 0.6rem 0.25rem; color: var(--soft-text); font-size: clamp(0.7rem, 3.4cqw, 0.9rem) }
 .shafts figcaption > span { display: flex; align-items: center; gap: 0.3em }
-
-@media (orientation: portrait) and (max-width: 62rem), (max-width: 35rem), (max-height: 13rem) {
-  main:has(.shafts) { grid-template: "story" "scene" "controls" / minmax(0, 1fr) }
-  .shafts { grid-area: scene }
-}
-
-/* In the smallest windows the shafts would push the main button out of sight. */
-@media (max-width: 35rem) and ((orientation: landscape) or (max-height: 25rem)), (max-height: 13rem) {
-  main:has(.shafts) { grid-template-areas: "story" "controls" "scene" }
-}
 
 @keyframes sink { from { scale: 1 0 } }
