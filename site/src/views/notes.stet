@@ -1,11 +1,11 @@
 // The field notes, which show the floors that slip from the player's memory.
 import widgets/dialog
 import ../notebook
-import ../rules/journal { Part, Pattern }
+import ../rules/statistics { Part, Pattern }
 import ../rules/town { Depth }
 
 pub view Notes() {
-  live pattern = notebook.journal.pattern()
+  live pattern = statistics.pattern(notebook.journal.digs)
 
   <section id="notes" class="notes" aria-labelledby="notes-title">
     <div class="summary">
@@ -59,7 +59,7 @@ action erase() {
 }
 
 view PartBar(part: Part, is_weakest: Bool) {
-  live tally = notebook.journal.part_tally(part)
+  live tally = statistics.part_tally(notebook.journal.digs, part)
 
   <div class="part part-{part.name}" class.weakest={is_weakest}>
     <b>{part_label(part)}</b>
@@ -70,18 +70,19 @@ view PartBar(part: Part, is_weakest: Bool) {
 
 // This is like a core sample through all the towns of one depth, redder where more floors slipped.
 view Core(depth: Depth) {
-  live dug = notebook.journal.level_tally(0, depth).seen
+  live dug = statistics.level_tally(notebook.journal.digs, 0, depth).seen
+  live cleared = statistics.clear_count(notebook.journal.digs, depth)
 
   <figure class="core core-{depth}" class.undug={@dug == 0}>
     <figcaption>
       <b>"{depth} floors"</b>
       <span>
-        if @dug == 0 { "not dug" } else { "{notebook.journal.clear_count(depth)} of {@dug} clear" }
+        if @dug == 0 { "not dug" } else { "{@cleared} of {@dug} clear" }
       </span>
     </figcaption>
     <ol aria-label="How often each floor slipped">
       for level in 0..depth {
-        tally = notebook.journal.level_tally(level, depth)
+        tally = statistics.level_tally(notebook.journal.digs, level, depth)
         <li style.--slipped="{tally.percent()}%">
           if @dug > 0 { "{tally.percent()}%" }
         </li>
