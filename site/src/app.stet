@@ -28,21 +28,21 @@ const config = site.Config { base: "./" }
 
 with Copier = BrowserCopier {}
 
-// The notes are only erased once the player agrees, and a dig is only noted as its drill starts.
+// The notes are only erased, and an expedition is only abandoned, once the player agrees.
 claim before notebook.erase() { dialog.confirm returned true }
-claim before notebook.record(_, _) { Round.drill returned some(_) }
-
-// Likewise an expedition is only abandoned once she agrees, and only scored as a drill starts.
 claim before expeditions.abandon(_) { dialog.confirm returned true }
-claim before expeditions.record(_, _) { Round.drill returned some(_) }
 
-// A dig after starting over isn't scored, and the journal is told not to note it.
-spec fn is_first_time_down() -> Bool {
-  any Round.drill(drilled) returned some(_) { not drilled.has_started_over }
+// A drill has just started, in a round that she has or hasn't started over.
+spec fn drill_started(has_started_over: Bool) -> Bool {
+  any Round.drill(drilled) returned some(_) { drilled.has_started_over == has_started_over }
 }
 
-claim before Journal.record(_, _, has_started_over) { has_started_over or is_first_time_down() }
-claim before expeditions.record(_, _) { is_first_time_down() }
+// A dig is only recorded as its drill starts, and the journal is told whether she started over.
+claim before notebook.record(_, _) { Round.drill returned some(_) }
+claim before Journal.record(_, _, has_started_over) { drill_started(has_started_over) }
+
+// A town is only scored as its drill starts, and never after starting over.
+claim before expeditions.record(_, _) { drill_started(has_started_over: false) }
 
 // Nothing else writes to the browser's storage, so there's no way around those.
 claim never uses Storage.set except [

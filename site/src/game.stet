@@ -2,7 +2,7 @@
 import ./expeditions
 import ./notebook
 import ./rules/builder { Address, DealtNumber }
-import ./rules/expedition { Ending, Expedition, ending_of }
+import ./rules/expedition { Expedition, ending_of }
 import ./rules/grid { Cell }
 import ./rules/journal { Dig }
 import ./rules/outing { Outing }
@@ -160,17 +160,17 @@ pub fn drill() {
   if @stage is some(:marking(some(cell))) and @town.landmark_at(cell) is not none { return }
   edit current = @round else return
   drilled = current.drill() else return
-  is_retry = current.has_started_over
-
-  // The dig is written down at once, so that a reload can't take back a bad one.
-  dig = Dig { address: @address, slipped_levels: rock_levels(@town, drilled) }
-  notebook.record(dig, has_started_over: is_retry)
-  if not is_retry { score(ending_of(outcome(@town, drilled))) }
+  record_dig(drilled, current.has_started_over)
 }
 
-// A single town has no score.
-fn score(ending: Ending) {
+// This is done as the drill starts, so that a reload can't take back a bad dig.
+fn record_dig(drilled: Cell, has_started_over: Bool) {
+  dig = Dig { address: @address, slipped_levels: rock_levels(@town, drilled) }
+  notebook.record(dig, has_started_over)
+  if has_started_over { return }
+
+  // Only an expedition's town has a score.
   dealt = @outing?.dealt else return
-  scored = Outing { dealt, ended: expeditions.record(dealt, ending) }
-  if edit @screen is :town(visit) { visit.origin = :expedition(scored) }
+  ended = expeditions.record(dealt, ending_of(outcome(@town, drilled)))
+  if edit @screen is :town(visit) { visit.origin = :expedition(Outing { dealt, ended }) }
 }

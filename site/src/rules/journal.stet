@@ -18,9 +18,20 @@ pub fn Journal.has_dug(self, address: Address) -> Bool {
   @digs.any(dig => dig.address == address) or @unnoted.has(address)
 }
 
-// Only the first dig in a town counts, since she has seen the answer after that. The example's
-// answer is on the first screen, so no dig there does.
-pub fn Journal.record(edit self, take dig: Dig, has_started_over: Bool = false) {
+// How she has already been shown a town's answer: on the first screen, or by her own dig.
+pub type Spoiler = example | earlier_dig
+
+// A dig in a town that has a spoiler isn't noted. If a town has both, it's called the example.
+pub fn Journal.spoiler(self, address: Address) -> Spoiler? {
+  claim (result == :example) == (address == builder.example)
+  claim (result is none) == not (address == builder.example or @has_dug(address))
+
+  if address == builder.example { return :example }
+  if @has_dug(address) { :earlier_dig } else { none }
+}
+
+// A dig is noted unless its town has a spoiler, or she has started over.
+pub fn Journal.record(edit self, take dig: Dig, has_started_over: Bool) {
   spec drilled = old dig.address
   spec counts = not ((old self).has_dug(drilled) or drilled == builder.example or has_started_over)
   claim @digs == if counts { old @digs + [dig] } else { old @digs }
@@ -31,7 +42,7 @@ pub fn Journal.record(edit self, take dig: Dig, has_started_over: Bool = false) 
     other == drilled or @has_dug(other) == (old self).has_dug(other)
   }
 
-  if @has_dug(dig.address) or dig.address == builder.example { return }
+  if @spoiler(dig.address) is not none { return }
   if has_started_over { @unnoted.push(dig.address) } else { @digs.push(dig) }
 }
 

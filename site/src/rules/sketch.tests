@@ -40,7 +40,8 @@ pub fn drawn_floor(drawing: Str) -> Floor {
 pub fn journal_of(digs: [(Depth, List<Int>)]) -> Journal {
   var journal = Journal {}
   for i, (depth, slipped_levels) in digs {
-    journal.record(Dig { address: Address { number: 1000 + i, depth }, slipped_levels })
+    address = Address { number: 1000 + i, depth }
+    journal.record(Dig { address, slipped_levels }, has_started_over: false)
   }
 
   journal

@@ -6,7 +6,6 @@ import widgets/toasts
 import ../expeditions
 import ../game
 import ../notebook
-import ../rules/builder
 import ../rules/invitation { Invitation, Link }
 
 pub live received = Link.read(router.query("town"), router.query("floors"), router.query("pace"))
@@ -23,10 +22,10 @@ pub view Invited(sent: Invitation) {
 
   <p class="invited">
     "You've been sent town {@address.number}, with {@address.depth} floors and a glance of {sent.pace.glance / 1000} seconds."
-    if @address == builder.example {
-      " That's the example on this page, so it won't go in your notes."
-    } else if notebook.journal.has_dug(@address) {
-      " You've dug there before, so it won't go in your notes."
+    match notebook.journal.spoiler(@address) {
+      some(:example) => " That's the example on this page, so it won't go in your notes."
+      some(:earlier_dig) => " You've dug there before, so it won't go in your notes."
+      none => {}
     }
   </p>
   if expeditions.begun_town == @address {
