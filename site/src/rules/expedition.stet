@@ -92,6 +92,9 @@ pub fn Expedition.score(self) -> Int {
 
 pub fn Expedition.is_new_best(self) -> Bool { @is_finished() and @score() > @score_to_beat }
 
+// Which of the eight towns is begun, or else comes next, counting from 1.
+pub fn Expedition.town_number(self) -> Int { @legs.size + 1 }
+
 // The floors of the town that's begun, or else of the next one.
 pub fn Expedition.depth(self) -> Depth { depth_after(@legs) }
 

@@ -10,8 +10,6 @@ pub data Outing {
   ended: Expedition? = none,
 }
 
-pub fn Outing.town_number(self) -> Int { @dealt.legs.size + 1 }
-
 pub fn Outing.points(self) -> Int { @ended?.legs.last()?.points() else 0 }
 
 // The expedition as it stands now, whichever tab has played it since. It's none if another tab has

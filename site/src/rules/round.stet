@@ -12,6 +12,8 @@ pub table Pace | glance: Int {
 
 pub Pace is Json
 
+pub fn Pace.seconds(self) -> Int { @glance / 1000 }
+
 // The board is blank between floors, so that two plans can't be compared by their flicker.
 pub const fall_time = 1000
 pub const drill_time = 1200

@@ -1,9 +1,7 @@
 // The words and buttons beside the board while the player follows the hen down.
 import icons { Icon }
 import ../game
-import ./ways_out { WaysOut }
-
-pub const main_button = "next-floor"
+import ./ways_out { WaysOut, next_floor_id }
 
 pub view Chase(level: Int, is_lit: Bool) {
   live depth = game.town.depth()
@@ -22,7 +20,7 @@ pub view Chase(level: Int, is_lit: Bool) {
   <div class="controls">
     // The button isn't disabled in the dark, since it would lose the focus.
     <button
-      id={main_button}
+      id={next_floor_id}
       class="primary"
       autofocus
       aria-disabled={not is_lit}

@@ -92,7 +92,7 @@ view Shaft(cell: Cell, floors_cut: Int) {
   </g>
   <Rig cell={cell}/>
   if not @is_drilling {
-    <Ending cell={cell} is_clear={@is_clear} length={@length}/>
+    <HensReply cell={cell} is_clear={@is_clear} length={@length}/>
   }
 }
 
@@ -104,7 +104,8 @@ fn drilled_length() -> Int {
   ((F64(level) + clock.progress) * F64(thickness)).to_int_clamped(0, full)
 }
 
-view Ending(cell: Cell, is_clear: Bool, length: Int) {
+// The hen flies up a clear shaft, and grumbles at the foot of any other.
+view HensReply(cell: Cell, is_clear: Bool, length: Int) {
   if is_clear {
     <g transform="translate({section.column_middle(cell.column)} {ground - 68})">
       <g class="escaping" style.--from="{length + 68}px">

@@ -28,9 +28,9 @@ view Fresh() {
 
 view Underway(now: Expedition) {
   <p class="progress">
-    <b>"Town {now.legs.size + 1} of {town_count}"</b>
+    <b>"Town {now.town_number()} of {town_count}"</b>
     <b>"Score {now.score()}"</b>
-    <small>"{now.depth()} floors at a glance of {now.pace.glance / 1000} s"</small>
+    <small>"{now.depth()} floors at a glance of {now.pace.seconds()} s"</small>
   </p>
   <ForfeitWarning now={now}/>
   <button
@@ -61,7 +61,7 @@ view Bests() {
   <dl class="bests">
     for pace in Pace.all {
       <div>
-        <dt>"Best at {pace.glance / 1000} s"</dt>
+        <dt>"Best at {pace.seconds()} s"</dt>
         <dd>{expeditions.ledger.best(pace)}</dd>
       </div>
     }

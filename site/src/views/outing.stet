@@ -16,7 +16,7 @@ pub view Standing(outing: Outing) {
   live shown = if @is_held_back { outing.dealt } else { outing.last_known(expeditions.ledger) }
 
   <p class="standing">
-    <span>"Town {outing.town_number()} of {town_count}"</span>
+    <span>"Town {outing.dealt.town_number()} of {town_count}"</span>
     <b>"Score {@shown.score()}"</b>
   </p>
 }
@@ -30,27 +30,23 @@ pub view Award(outing: Outing) {
 }
 
 // The warning isn't a question, which would cover the plan while her glance ran out.
-pub view GiveUp() {
-  if game.outing is none {
-    <button class="ghost" on.click={game.leave()}>"Give up"</button>
-  } else {
-    <div class="give-up">
-      <p id="stakes" class="hint">"Giving up forfeits this town, for 0 points."</p>
-      <button
-        class="ghost"
-        aria-describedby="stakes"
-        disabled={not game.may_forfeit}
-        on.click={game.forfeit()}
-      >
-        "Give up"
-      </button>
-    </div>
-  }
+pub view ForfeitButton() {
+  <div class="give-up">
+    <p id="stakes" class="hint">"Giving up forfeits this town, for 0 points."</p>
+    <button
+      class="ghost"
+      aria-describedby="stakes"
+      disabled={not game.may_forfeit}
+      on.click={game.forfeit()}
+    >
+      "Give up"
+    </button>
+  </div>
 }
 
 pub view Forfeited(outing: Outing) {
   <div class="story" role="status">
-    <h2>"Town {outing.town_number()} forfeited"</h2>
+    <h2>"Town {outing.dealt.town_number()} forfeited"</h2>
     <p>"It scores no points, and won't go in your notes."</p>
   </div>
   <Shafts shown={outing.last_known(expeditions.ledger)}/>
@@ -72,7 +68,7 @@ pub view TakeBreak() {
 pub view ForfeitWarning(now: Expedition) {
   if now.begun is not none {
     <p class="caution">
-      "Town {now.legs.size + 1} was begun but not drilled. Continuing forfeits it."
+      "Town {now.town_number()} was begun but not drilled. Continuing forfeits it."
     </p>
   }
 }
@@ -96,6 +92,8 @@ pub view Onward() {
   }
 }
 
+// Going on forfeits any town that another tab has begun. So this tries that on a copy, to name what
+// would really come next.
 fn onward_label(now: Expedition) -> Text {
   var next = copy now
   next.end_town(:forfeited)

@@ -21,7 +21,7 @@ pub view Invited(sent: Invitation) {
   live address = sent.address
 
   <p class="invited">
-    "You've been sent town {@address.number}, with {@address.depth} floors and a glance of {sent.pace.glance / 1000} seconds."
+    "You've been sent town {@address.number}, with {@address.depth} floors and a glance of {sent.pace.seconds()} seconds."
     match notebook.journal.spoiler(@address) {
       some(:example) => " That's the example on this page, so it won't go in your notes."
       some(:earlier_dig) => " You've dug there before, so it won't go in your notes."

@@ -6,8 +6,6 @@ import ./saving { SaveWarning }
 import ./shafts { Shafts }
 
 pub view Summary(finished: Expedition) {
-  live seconds = finished.pace.glance / 1000
-
   <div class="story" role="status">
     <h2>"The expedition is over"</h2>
     <p class="total">
@@ -16,7 +14,9 @@ pub view Summary(finished: Expedition) {
         <strong class="award won"><Icon name={icons.trophy}/>"New best!"</strong>
       }
     </p>
-    <p>"The score to beat was {finished.score_to_beat}, at a glance of {@seconds} s."</p>
+    <p>
+      "The score to beat was {finished.score_to_beat}, at a glance of {finished.pace.seconds()} s."
+    </p>
   </div>
   <Shafts shown={finished}/>
   <div class="controls">

@@ -62,7 +62,7 @@ view PaceChoice() {
     <span>"Glance"</span>
     for pace in Pace.all {
       <button aria-pressed={settings.pace == pace} on.click={settings.set_pace(pace)}>
-        "{pace.glance / 1000} s"
+        "{pace.seconds()} s"
       </button>
     }
   </div>
