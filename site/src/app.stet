@@ -76,18 +76,8 @@ view Page() {
     <Hatching/>
     <main class.round={game.screen is :town(_)}>
       match game.screen {
-        // One arm draws both, so that the cutaway's clouds and sails don't jump as a round starts.
-        :first | :town(_) => {
-          <Cutaway/>
-          if game.screen is :first {
-            <div class="scene"><Example/></div>
-            <Welcome/>
-          }
-          if game.stage is some(stage) {
-            <Scene stage={stage}/>
-            <Panel stage={stage}/>
-          }
-        }
+        // One arm draws both, so that the cutaway's clouds and sails don't jump between them.
+        :first | :town(_) => <Town/>
         :forfeit(outing) => <Forfeited outing={outing}/>
         :summary(finished) => <Summary finished={finished}/>
       }
@@ -98,7 +88,24 @@ view Page() {
   </div>
 }
 
-// The words and buttons beside a round's board.
+// The example and the welcome on the first screen, or else a round's board and its words. With
+// `else`, one goes before the other comes, which decides how far the page is left scrolled.
+view Town() {
+  <Cutaway/>
+  <div class="scene">
+    if game.screen is :first {
+      <Example/>
+    } else if game.stage is some(stage) {
+      <Scene stage={stage}/>
+    }
+  </div>
+  if game.screen is :first {
+    <Welcome/>
+  } else if game.stage is some(stage) {
+    <Panel stage={stage}/>
+  }
+}
+
 view Panel(stage: Stage) {
   match stage {
     :falling(level) | :looking(level) => <Chase level={level} is_lit={stage is :looking(_)}/>

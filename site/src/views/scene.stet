@@ -13,19 +13,17 @@ import ./stack { Stack }
 import ./surface { Surface }
 
 pub view Scene(stage: Stage) {
-  <div class="scene">
-    match stage {
-      :falling(level) => <Glance level={level} is_lit={false}/>
-      :looking(level) => <Glance level={level} is_lit={true}/>
-      :marking(mark) => <Surface mark={mark}/>
-      // One arm draws both stages, so that the sheets aren't dealt again when the drill stops.
-      :drilling(mark, _) | :finished(mark) => <Stack
-        mark={mark}
-        levels={sheets.stacked}
-        shows_answer={game.is_finished}
-      />
-    }
-  </div>
+  match stage {
+    :falling(level) => <Glance level={level} is_lit={false}/>
+    :looking(level) => <Glance level={level} is_lit={true}/>
+    :marking(mark) => <Surface mark={mark}/>
+    // One arm draws both stages, so that the sheets aren't dealt again when the drill stops.
+    :drilling(mark, _) | :finished(mark) => <Stack
+      mark={mark}
+      levels={sheets.stacked}
+      shows_answer={game.is_finished}
+    />
+  }
 }
 
 view Glance(level: Int, is_lit: Bool) {
